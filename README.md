@@ -1,0 +1,3 @@
+# pity
+
+Yes-or-no draws whose odds rise after each miss, calibrated to a promised long-run rate.
