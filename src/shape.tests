@@ -1,0 +1,41 @@
+fn first_chances(shape: Shape, start: F64) -> List<F64> {
+  List.filled_by(5, misses => chance_after(shape, start, misses))
+}
+
+test "each shape climbs as it says" {
+  expect first_chances(:flat, 0.25) == [0.25, 0.25, 0.25, 0.25, 0.25]
+  expect first_chances(:linear, 0.25) == [0.25, 0.5, 0.75, 1.0, 1.0]
+  expect first_chances(:ramp(after: 2, step: 0.25), 0.125) == [0.125, 0.125, 0.125, 0.375, 0.625]
+  expect first_chances(:geometric(2.0), 0.125) == [0.125, 0.25, 0.5, 1.0, 1.0]
+  expect first_chances(:multiples([1.0, 3.0]), 0.25) == [0.25, 0.25, 0.75, 0.75, 0.75]
+  expect first_chances(:multiples([]), 0.25) == [0.25, 0.25, 0.25, 0.25, 0.25]
+}
+
+test "a geometric chance of zero stays zero when its power overflows" {
+  expect chance_after(:geometric(2.0), 0.0, 5000) == 0.0
+}
+
+test "a shape that falls, or isn't finite, is refused" {
+  expect check(:ramp(after: 0, step: each(-0.01, 6.0, F64.nan()))) fails :step
+  expect check(:geometric(each(0.99, -2.0, F64.infinity(), F64.nan()))) fails :factor
+  expect check(:multiples([0.5])) fails :multiple(0)
+  expect check(:multiples([1.0, 3.0, each(2.0, F64.infinity(), F64.nan())])) fails :multiple(2)
+}
+
+test "a shape that only just climbs is accepted" {
+  expect check(each(:ramp(after: 0, step: 0.0), :geometric(1.0), :multiples([1.0, 1.0]))) succeeds
+}
+
+type Start = F64 where 0.0 <= it <= 1.0
+
+test "a miss never makes the odds worse" (shape: Shape, start: Start, a: Size, b: Size) {
+  check(shape) catch _ { return }
+  earlier = chance_after(shape, start, min(a, b))
+  later = chance_after(shape, start, max(a, b))
+  expect start <= earlier <= later <= 1.0
+}
+
+test "a higher start never makes the odds worse" (shape: Shape, a: Start, b: Start, misses: Size) {
+  check(shape) catch _ { return }
+  expect chance_after(shape, min(a, b), misses) <= chance_after(shape, max(a, b), misses)
+}
