@@ -3,6 +3,8 @@
 pub module
 
 import ./src/shape
+import ./src/waits
 
 pub type Shape = shape.Shape
 pub type BadShape = shape.BadShape
+pub type Waits = waits.Waits

@@ -1,0 +1,81 @@
+// How long a participant waits from one win to the next.
+//
+// A wait counts the draw that wins, so a wait of 10 is nine misses and then a win.
+
+import ./search { first_where }
+
+// Droughts that are less likely than this are left out. No F64 could tell 1 from 1 minus this.
+const negligible = 1e-18
+
+// The most that treating a stretch as level may change the chance of missing all through it. It's
+// what keeps a climb that's a billion draws long to a few tens of thousands of stretches.
+const stretch_tolerance = 1e-7
+
+// Draws in a row that all have the same chance. They begin after `misses` misses, and `reach` is
+// the chance that a drought gets that far.
+type Stretch { misses: Size, draws: Size, chance: F64, reach: F64 }
+
+// The chance that a drought gets to this stretch, and misses on its first `draws` draws too.
+fn Stretch.reach_after(self, draws: Int) -> F64 {
+  if draws == 1 { return @reach * (1.0 - @chance) }
+  @reach * (F64(draws) * (-@chance).log1p()).exp()
+}
+
+// What this stretch adds to the mean wait.
+fn Stretch.mean_draws(self) -> F64 {
+  draws = F64(@draws)
+  if @draws == 1 or draws * @chance < negligible { return @reach * draws }
+  @reach * -(draws * (-@chance).log1p()).expm1() / @chance
+}
+
+pub type Waits {
+  // The mean wait, which is 1 divided by the long-run rate.
+  pub readonly mean: F64,
+  // The longest wait that's possible, or none if no length is guaranteed.
+  pub readonly longest: Int?,
+  stretches: List<Stretch>,
+}
+
+// Works out the waits from the chance of a win after each number of misses. That chance must never
+// fall, and must be 1 after the largest Size.
+pub fn of_climb(chance_after: fn(Size) -> F64) -> Waits {
+  var stretches = List<Stretch>(), misses = 0, draws = 1, reach = 1.0, mean = 0.0
+  while reach > negligible {
+    first = chance_after(misses)
+    draws = if first == 1.0 { 1 } else { min(2 * draws, Size.largest() - misses) }
+    var last = chance_after(misses + draws - 1)
+    while (last - first) * F64(draws) > stretch_tolerance {
+      draws /= 2
+      last = chance_after(misses + draws - 1)
+    }
+
+    stretch = Stretch { misses, draws, chance: (first + last) / 2.0, reach }
+    stretches.push(stretch)
+    mean += stretch.mean_draws()
+    reach = stretch.reach_after(draws)
+    misses += draws
+  }
+
+  longest_drought = first_where(0, Size.largest(), drought => chance_after(drought) == 1.0)
+  longest = if longest_drought < Size.largest() { some(longest_drought + 1) } else { none }
+  Waits { mean, longest, stretches }
+}
+
+// The chance that the next win comes within this many draws of the last one.
+pub fn Waits.chance_within(self, draws: Int) -> F64 {
+  begun = @stretches.partition_point(stretch => stretch.misses < draws)
+  if begun == 0 { return 0.0 }
+  stretch = @stretches[begun - 1]
+  1.0 - stretch.reach_after(min(draws - stretch.misses, stretch.draws))
+}
+
+// The fewest draws that cover this share of the waits, so 0.5 gives the median. For all of the
+// waits, see `longest`.
+pub fn Waits.quantile(self, share: F64) -> Int {
+  require 0.0 < share < 1.0, "a share must be above 0 and below 1"
+
+  // The last stretch that begins with too few of the waits covered is the one that covers them.
+  begun = @stretches[1..].partition_point(stretch => 1.0 - stretch.reach < share)
+  stretch = @stretches[begun]
+  stretch.misses + first_where(1, stretch.draws, n => 1.0 - stretch.reach_after(n) >= share)
+}
