@@ -2,9 +2,16 @@
 
 pub module
 
+import ./src/chance
 import ./src/shape
 import ./src/waits
 
+pub type Chance = chance.Chance
 pub type Shape = shape.Shape
-pub type BadShape = shape.BadShape
 pub type Waits = waits.Waits
+
+// What `Chance.new` can fail with.
+pub type UnworkableRate = chance.UnworkableRate
+pub type Obstacle = chance.Obstacle
+pub type NotARate = chance.NotARate
+pub type BadShape = shape.BadShape

@@ -1,0 +1,106 @@
+// One yes-or-no chance, calibrated to a long-run rate.
+
+import ./search { first_where }
+import ./shape as shapes { BadShape, Shape }
+import ./waits { Waits }
+
+// A roll has 53 bits, so a draw's chance can be off by 2^-53. Below this rate, that would begin to
+// spoil the accuracy that's promised.
+const lowest_rate = 1e-9
+
+// How far the long-run rate may be from the target, as a share of the target.
+const rate_tolerance = 1e-6
+
+// What a target rate runs into.
+pub type Obstacle =
+  // The drought limit alone would pay more often.
+  | limit
+  // The shape climbs so fast that it would pay more often from any starting chance.
+  | shape
+  // The rate is below one in a billion.
+  | too_rare
+  // The rate is above 1.
+  | above_one
+
+// A target rate that can't be kept. With the same shape and limit, `nearest` is accepted.
+pub data UnworkableRate { nearest: F64, obstacle: Obstacle }
+
+pub UnworkableRate is Shown {
+  fn text(self) -> Text {
+    reason = match @obstacle {
+      :limit => "the drought limit alone pays more often than the target rate"
+      :shape => "the shape's climb alone pays more often than the target rate"
+      :too_rare => "the target rate is too small to draw accurately"
+      :above_one => "the target rate is above 1"
+    }
+
+    "{reason}; the nearest workable rate is {@nearest}"
+  }
+}
+
+// A target rate that's NaN, which no rate is near.
+pub data NotARate {}
+
+pub NotARate is Shown {
+  fn text(self) -> Text { "the target rate isn't a number" }
+}
+
+// The odds of one kind of win. It holds nothing about any participant, so they can all share one.
+pub type Chance {
+  // The chance of the first draw after a win.
+  pub readonly start: F64,
+  pub readonly shape: Shape,
+  // The most misses in a row that are allowed.
+  pub readonly limit: Size?,
+}
+
+// Solves for the starting chance that wins this share of all draws in the long run.
+pub fn Chance.new(rate: F64, shape: Shape = :linear, limit: Size? = none) -> Chance
+    fails UnworkableRate | NotARate | BadShape {
+  shapes.check(shape)
+  if rate.is_nan() { fail NotARate {} }
+  if rate > 1.0 { fail UnworkableRate { nearest: 1.0, obstacle: :above_one } }
+
+  (floor, obstacle) = lowest_workable_rate(shape, limit)
+  if rate < floor { fail UnworkableRate { nearest: floor, obstacle } }
+
+  chance = Chance { start: solve_start(rate, shape, limit), shape, limit }
+  if not chance.rate().is_near(rate, rate * rate_tolerance) { panic("calibration missed its rate") }
+  chance
+}
+
+fn lowest_workable_rate(shape: Shape, limit: Size?) -> (F64, Obstacle) {
+  by_limit = if limit is some(misses) { 1.0 / F64(misses + 1) } else { 0.0 }
+
+  // This start isn't 0, because a geometric shape grows from any start but that one.
+  by_shape = Chance { start: F64.smallest_normal(), shape, limit }.rate()
+
+  if by_shape > max(by_limit, lowest_rate) { return (by_shape, :shape) }
+  if by_limit >= lowest_rate { (by_limit, :limit) } else { (lowest_rate, :too_rare) }
+}
+
+// Finds the lowest start that reaches the rate. Positive floats are in the same order as their
+// bits, so bisecting those takes 62 steps whether the answer is 0.3 or 1e-200.
+fn solve_start(rate: F64, shape: Shape, limit: Size?) -> F64 {
+  // A start just below 1 has a rate that rounds to 1, but could miss.
+  if rate == 1.0 { return 1.0 }
+
+  bits = first_where(0, Int(F64(1.0).bits()), candidate => {
+    Chance { start: F64.from_bits(u64(candidate)), shape, limit }.rate() >= rate
+  })
+
+  F64.from_bits(u64(bits))
+}
+
+// The chance of winning the next draw, after this many misses in a row.
+pub fn Chance.after(self, misses: Size) -> F64 {
+  // With no limit, the end of the counter's range serves as one, so that it can't overflow.
+  if misses >= (@limit else Size.largest()) { return 1.0 }
+  shapes.chance_after(@shape, @start, misses)
+}
+
+// The share of draws that win in the long run, worked out from the chances that draws use.
+pub fn Chance.rate(self) -> F64 { 1.0 / @waits().mean }
+
+// How many draws it takes to get from one win to the next, or for a newcomer to get the first.
+pub fn Chance.waits(self) -> Waits { waits.of_climb(misses => @after(misses)) }

@@ -1,0 +1,107 @@
+// The long-run rate, multiplied out one draw at a time.
+fn plain_rate(chance: Chance) -> F64 {
+  var still_missing = 1.0, mean_wait = 0.0, misses = 0
+  while still_missing > 1e-12 {
+    mean_wait += still_missing
+    still_missing *= 1.0 - chance.after(misses)
+    misses += 1
+  }
+
+  1.0 / mean_wait
+}
+
+fn refusal(rate: F64, shape: Shape, limit: Size? = none) -> UnworkableRate? {
+  _ = Chance.new(rate, shape, limit) catch UnworkableRate(e) { return e }
+  none
+}
+
+test "linear starts match the table that's published for Dota 2" {
+  (rate, start) = each((0.05, 0.003802), (0.2, 0.055704), (0.25, 0.084744), (0.5, 0.302103))
+  expect Chance.new(rate).start.is_near(start, 1e-6)
+}
+
+test "a ramp matches the soft pity that's known from Genshin Impact" {
+  // It starts at 0.6%, is 6.6% on the 74th draw, and takes 62.297 draws on average.
+  chance = Chance.new(1.0 / 62.297, :ramp(after: 72, step: 0.06), limit: 89)
+  expect chance.start.is_near(0.006, 1e-6) and chance.after(73).is_near(0.066, 1e-6)
+  expect chance.waits().longest == 90
+}
+
+test "a flat chance starts at its rate, or lower if a limit adds wins" {
+  expect Chance.new(0.2, :flat).start.is_near(0.2, 1e-12)
+
+  // Half win at once and the rest on their second draw, which is two wins in three draws.
+  expect Chance.new(2.0 / 3.0, :flat, limit: 1).start.is_near(0.5, 1e-12)
+}
+
+test "a rate of 1 is certain" {
+  expect Chance.new(1.0, each(:flat, :linear), each(none, 0, 5)).after(0) == 1.0
+}
+
+test "a rate below what the limit pays is refused" {
+  shape: Shape = each(:flat, :linear, :geometric(2.0), :multiples([2.0, 9.0]))
+  rate = each(0.099, 0.0, -1.0, -F64.infinity())
+  expect refusal(rate, shape, limit: 9) == UnworkableRate { nearest: 0.1, obstacle: :limit }
+}
+
+test "at exactly the rate that the limit pays, only the limit wins" {
+  limit = each(1, 2, 6, 9, 48, 89)
+  expect Chance.new(1.0 / F64(limit + 1), :linear, limit).start == 0.0
+}
+
+test "a rate below what the shape pays is refused" {
+  // From a start of 0 the chances are 0, 1/2 and 1, so the mean wait is 2.5.
+  expect refusal(0.3, :ramp(after: 0, step: 0.5), limit: 9)
+    == UnworkableRate { nearest: 0.4, obstacle: :shape }
+
+  // Doubling takes even the smallest start to 1 in about a thousand misses.
+  doubling = refusal(1e-4, :geometric(2.0)) else panic("it's refused")
+  expect doubling.obstacle == :shape and doubling.nearest.is_near(1.0 / 1022.0, 1e-5)
+}
+
+test "a rate that's out of range is refused" {
+  expect refusal(each(1.01, 20.0, F64.infinity()), :linear)
+    == UnworkableRate { nearest: 1.0, obstacle: :above_one }
+
+  expect refusal(each(9e-10, 0.0), :flat) == UnworkableRate { nearest: 1e-9, obstacle: :too_rare }
+  expect Chance.new(F64.nan()) fails NotARate {}
+  expect Chance.new(0.2, :geometric(0.5)) fails shapes.BadShape.factor
+}
+
+test "a refusal says what to do" {
+  expect "{refusal(0.05, :linear, limit: 9) else panic("it's refused")}"
+    == "the drought limit alone pays more often than the target rate; "
+      + "the nearest workable rate is 0.1"
+}
+
+test "every shape keeps its rate, with a limit and without" {
+  shape: Shape = each(
+    :flat,
+    :linear,
+    :ramp(after: 5000, step: 0.001),
+    :geometric(1.01),
+    :multiples([1.0, 4.0, 1000.0]),
+  )
+
+  rate = each(0.0003, 0.02, 0.2, 0.95)
+  chance = Chance.new(rate, shape, each(none, 4000))
+  expect (plain_rate(chance) / rate).is_near(1.0, 1e-7)
+}
+
+test "any rate is kept, or refused for the nearest one that is" (
+  rate: F64,
+  shape: Shape,
+  limit: Size?,
+) {
+  shapes.check(shape) catch _ { return }
+  if rate.is_nan() { return }
+
+  var target = rate
+  if refusal(rate, shape, limit) is some(refused) {
+    target = refused.nearest
+    expect refusal(target.nextafter(rate), shape, limit) == refused
+  }
+
+  chance = Chance.new(target, shape, limit)
+  if target > 1e-4 { expect (plain_rate(chance) / target).is_near(1.0, 1e-6) }
+}
