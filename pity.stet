@@ -7,6 +7,7 @@ import ./src/shape
 import ./src/waits
 
 pub type Chance = chance.Chance
+pub type Roll = chance.Roll
 pub type Shape = shape.Shape
 pub type Waits = waits.Waits
 

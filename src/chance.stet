@@ -1,5 +1,6 @@
 // One yes-or-no chance, calibrated to a long-run rate.
 
+import random { Rng }
 import ./search { first_where }
 import ./shape as shapes { BadShape, Shape }
 import ./waits { Waits }
@@ -10,6 +11,9 @@ const lowest_rate = 1e-9
 
 // How far the long-run rate may be from the target, as a share of the target.
 const rate_tolerance = 1e-6
+
+// A uniformly random number. A draw wins if its roll is below its chance.
+pub type Roll = F64 where 0.0 <= it < 1.0
 
 // What a target rate runs into.
 pub type Obstacle =
@@ -57,6 +61,11 @@ pub type Chance {
 // Solves for the starting chance that wins this share of all draws in the long run.
 pub fn Chance.new(rate: F64, shape: Shape = :linear, limit: Size? = none) -> Chance
     fails UnworkableRate | NotARate | BadShape {
+  claim if succeeds { result.limit == limit }
+
+  // The limit alone wins once in every limit + 1 draws, so no lower rate is ever promised.
+  claim if limit is some(misses) and rate < 1.0 / F64(misses + 1) { fails }
+
   shapes.check(shape)
   if rate.is_nan() { fail NotARate {} }
   if rate > 1.0 { fail UnworkableRate { nearest: 1.0, obstacle: :above_one } }
@@ -97,6 +106,31 @@ pub fn Chance.after(self, misses: Size) -> F64 {
   // With no limit, the end of the counter's range serves as one, so that it can't overflow.
   if misses >= (@limit else Size.largest()) { return 1.0 }
   shapes.chance_after(@shape, @start, misses)
+}
+
+// Runs one draw, and returns whether it won. `misses` is all that has to be kept for a participant,
+// and starts at 0.
+pub fn Chance.draw(self, edit misses: Size, edit rng: Rng) -> Bool {
+  claim if @is_guaranteed(old misses) { result }
+  claim misses == if result { 0 } else { old misses + 1 }
+
+  @draw_with(edit misses, rng.float())
+}
+
+// The same as `draw`, with a roll from a source of your own.
+pub fn Chance.draw_with(self, edit misses: Size, roll: Roll) -> Bool {
+  claim result == (roll < @after(old misses))
+  claim if @is_guaranteed(old misses) { result }
+  claim misses == if result { 0 } else { old misses + 1 }
+
+  has_won = roll < @after(misses)
+  misses = if has_won { 0 } else { misses + 1 }
+  has_won
+}
+
+// Whether one more miss would break the limit.
+pub spec fn Chance.is_guaranteed(self, misses: Int) -> Bool {
+  @limit is some(limit) and misses >= limit
 }
 
 // The share of draws that win in the long run, worked out from the chances that draws use.

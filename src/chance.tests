@@ -1,3 +1,5 @@
+import random
+
 // The long-run rate, multiplied out one draw at a time.
 fn plain_rate(chance: Chance) -> F64 {
   var still_missing = 1.0, mean_wait = 0.0, misses = 0
@@ -104,4 +106,45 @@ test "any rate is kept, or refused for the nearest one that is" (
 
   chance = Chance.new(target, shape, limit)
   if target > 1e-4 { expect (plain_rate(chance) / target).is_near(1.0, 1e-6) }
+}
+
+const worst_roll = 1.0 - F64.epsilon() / 2.0
+
+test "the unluckiest participant wins right after the limit, every time" {
+  chance = Chance.new(0.3, :flat, limit: 3)
+  var misses: Size = 0
+  for draw in 1..=12 {
+    expect chance.draw_with(edit misses, worst_roll) == (draw % 4 == 0)
+  }
+}
+
+test "a chance of zero isn't won by the luckiest roll" {
+  var misses: Size = 0
+  expect not Chance.new(0.1, :flat, limit: 9).draw_with(edit misses, 0.0)
+}
+
+test "a counter that's past the limit, as after the limit was lowered, wins at once" {
+  (limit, saved) = each<(Size?, Size)>((9, 50), (9, Size.largest()), (none, Size.largest()))
+  var misses: Size = saved
+  expect Chance.new(0.2, :flat, limit).draw_with(edit misses, worst_roll) and misses == 0
+}
+
+test "real draws have the rate and the waits that are reported" {
+  shape: Shape = each(:flat, :linear, :ramp(after: 6, step: 0.1), :geometric(1.5))
+  chance = Chance.new(0.2, shape, limit: 11)
+
+  var rng = random.new(1), misses: Size = 0, seen = List<Int>(), last_win = 0
+  for draw in 1..=500_000 {
+    if not chance.draw(edit misses, edit rng) { continue }
+    seen.push(draw - last_win)
+    last_win = draw
+  }
+
+  expect (F64(seen.size) / 500_000.0).is_near(0.2, 0.002)
+  reported = chance.waits()
+  expect seen.max() == reported.longest
+  for draws in 1..=12 {
+    share = F64(seen.count(wait => wait <= draws)) / F64(seen.size)
+    expect share.is_near(reported.chance_within(draws), 0.006)
+  }
 }
