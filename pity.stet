@@ -4,6 +4,7 @@ pub module
 
 import ./src/chance
 import ./src/shape
+import ./src/tiers
 import ./src/waits
 
 pub type Chance = chance.Chance
@@ -16,3 +17,11 @@ pub type UnworkableRate = chance.UnworkableRate
 pub type Obstacle = chance.Obstacle
 pub type NotARate = chance.NotARate
 pub type BadShape = shape.BadShape
+
+pub type Tiers = tiers.Tiers
+pub type Counter = tiers.Counter
+pub type Tally = tiers.Tally
+
+// What `Tiers.new` and a draw among tiers can fail with.
+pub type BadTiers = tiers.BadTiers
+pub type WrongCounter = tiers.WrongCounter

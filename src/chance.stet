@@ -10,7 +10,7 @@ import ./waits { Waits }
 const lowest_rate = 1e-9
 
 // How far the long-run rate may be from the target, as a share of the target.
-const rate_tolerance = 1e-6
+pub const rate_tolerance = 1e-6
 
 // A uniformly random number. A draw wins if its roll is below its chance.
 pub type Roll = F64 where 0.0 <= it < 1.0
@@ -51,6 +51,8 @@ pub NotARate is Shown {
 
 // The odds of one kind of win. It holds nothing about any participant, so they can all share one.
 pub type Chance {
+  // The long-run rate that was asked for.
+  pub readonly target: F64,
   // The chance of the first draw after a win.
   pub readonly start: F64,
   pub readonly shape: Shape,
@@ -70,35 +72,36 @@ pub fn Chance.new(rate: F64, shape: Shape = :linear, limit: Size? = none) -> Cha
   if rate.is_nan() { fail NotARate {} }
   if rate > 1.0 { fail UnworkableRate { nearest: 1.0, obstacle: :above_one } }
 
-  (floor, obstacle) = lowest_workable_rate(shape, limit)
+  var chance = Chance { target: rate, start: 0.0, shape, limit }
+  (floor, obstacle) = chance.lowest_workable_rate()
   if rate < floor { fail UnworkableRate { nearest: floor, obstacle } }
 
-  chance = Chance { start: solve_start(rate, shape, limit), shape, limit }
+  chance.start = chance.solve_start()
   if not chance.rate().is_near(rate, rate * rate_tolerance) { panic("calibration missed its rate") }
   chance
 }
 
-fn lowest_workable_rate(shape: Shape, limit: Size?) -> (F64, Obstacle) {
-  by_limit = if limit is some(misses) { 1.0 / F64(misses + 1) } else { 0.0 }
+fn Chance.rate_from(self, start: F64) -> F64 { Chance { ..self, start }.rate() }
+
+fn Chance.lowest_workable_rate(self) -> (F64, Obstacle) {
+  by_limit = if @limit is some(misses) { 1.0 / F64(misses + 1) } else { 0.0 }
 
   // This start isn't 0, because a geometric shape grows from any start but that one.
-  by_shape = Chance { start: F64.smallest_normal(), shape, limit }.rate()
+  by_shape = @rate_from(F64.smallest_normal())
 
   if by_shape > max(by_limit, lowest_rate) { return (by_shape, :shape) }
   if by_limit >= lowest_rate { (by_limit, :limit) } else { (lowest_rate, :too_rare) }
 }
 
-// Finds the lowest start that reaches the rate. Positive floats are in the same order as their
+// Finds the lowest start that reaches the target. Positive floats are in the same order as their
 // bits, so bisecting those takes 62 steps whether the answer is 0.3 or 1e-200.
-fn solve_start(rate: F64, shape: Shape, limit: Size?) -> F64 {
+fn Chance.solve_start(self) -> F64 {
   // A start just below 1 has a rate that rounds to 1, but could miss.
-  if rate == 1.0 { return 1.0 }
+  if @target == 1.0 { return 1.0 }
 
-  bits = first_where(0, Int(F64(1.0).bits()), candidate => {
-    Chance { start: F64.from_bits(u64(candidate)), shape, limit }.rate() >= rate
-  })
-
-  F64.from_bits(u64(bits))
+  found =
+    first_where(0, Int(F64(1.0).bits()), bits => @rate_from(F64.from_bits(u64(bits))) >= @target)
+  F64.from_bits(u64(found))
 }
 
 // The chance of winning the next draw, after this many misses in a row.

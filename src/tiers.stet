@@ -1,0 +1,103 @@
+// Several tiers of rarity, of which a draw pays at most one.
+//
+// Each tier rolls on every draw just as it would alone, and a roll that wins earns one win of that
+// tier. The draw then pays the rarest win that's owed, and the others stay owed. So the other tiers
+// can delay a win but never take it away, and each tier keeps the rate that it was calibrated to.
+
+import random { Rng }
+import ./chance { Chance, Roll, rate_tolerance }
+
+// A tier is known by its position, and 0 is the rarest.
+pub type Tiers { pub readonly chances: List<Chance> }
+
+// All that has to be kept for a participant: a tally for each tier, rarest first.
+pub data Counter { tiers: List<Tally> }
+
+pub data Tally {
+  // The draws since this tier last earned a win, whether or not that was paid at once.
+  misses: Size = 0,
+  // The wins that rarer ones have displaced, and that haven't been paid yet.
+  owed: Size = 0,
+}
+
+pub type BadTiers =
+  | empty
+  // This tier is rarer than the one before it, which could then break its limit.
+  | out_of_order(tier: Size)
+  // The rates add up to 1 or more, so the wins that are owed would pile up.
+  | overfull(total: F64)
+
+pub BadTiers is Shown {
+  fn text(self) -> Text {
+    match self {
+      :empty => "there must be at least one tier"
+      :out_of_order(tier) => "tier {tier} is rarer than the one before; list the rarest first"
+      :overfull(total) => "the rates add up to {total}, but must leave room for draws that miss"
+    }
+  }
+}
+
+// A counter that was made for another number of tiers. There's no telling which tally is whose.
+pub data WrongCounter { expected_tiers: Size, found_tiers: Size }
+
+pub WrongCounter is Shown {
+  fn text(self) -> Text {
+    "the counter has {@found_tiers} tiers instead of {@expected_tiers}"
+  }
+}
+
+// Takes the tiers rarest first. Of two with the same rate, the earlier counts as the rarer.
+pub fn Tiers.new(chances: [Chance]) -> Tiers fails BadTiers {
+  claim if succeeds { identical(result.chances, chances) }
+  claim if succeeds {
+    every tier in 1..chances.size { not (chances[tier].target < chances[tier - 1].target) }
+  }
+
+  if chances.is_empty() { fail :empty }
+  for tier in 1..chances.size {
+    if chances[tier].target < chances[tier - 1].target { fail :out_of_order(tier) }
+  }
+
+  // The margin also catches rates such as 0.1, 0.3 and 0.6, whose sum can round to just below 1.
+  total = chances.sum(chance => chance.target)
+  if chances.size > 1 and total > 1.0 - rate_tolerance { fail :overfull(total) }
+
+  Tiers { chances }
+}
+
+// The counter of a participant who hasn't drawn yet.
+pub fn Tiers.new_counter(self) -> Counter {
+  claim result.tiers.size == @chances.size
+  claim every tally in result.tiers { tally == Tally { misses: 0, owed: 0 } }
+
+  Counter { tiers: List.filled(@chances.size, Tally {}) }
+}
+
+// Runs one draw, and returns the tier that it pays, or none for a miss.
+pub fn Tiers.draw(self, edit counter: Counter, edit rng: Rng) -> Size? fails WrongCounter {
+  rolls = List<Roll>.filled_by(@chances.size, _ => rng.float())
+  @draw_with(edit counter, rolls)
+}
+
+// The same as `draw`, with independent rolls from a source of your own.
+pub fn Tiers.draw_with(self, edit counter: Counter, rolls: [Roll]) -> Size? fails WrongCounter {
+  require rolls.size == @chances.size, "each tier needs one roll"
+
+  if counter.tiers.size != @chances.size {
+    fail WrongCounter { expected_tiers: @chances.size, found_tiers: counter.tiers.size }
+  }
+
+  for tier, chance in @chances {
+    edit tally = counter.tiers[tier]
+    if chance.draw_with(edit tally.misses, rolls[tier]) { tally.owed += 1 }
+  }
+
+  pay_rarest(edit counter)
+}
+
+// Settles a draw by paying one win of the rarest tier that's owed any.
+pub fn pay_rarest(edit counter: Counter) -> Size? {
+  tier = try counter.tiers.find_where(tally => tally.owed > 0)
+  counter.tiers[tier].owed -= 1
+  tier
+}

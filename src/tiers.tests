@@ -1,0 +1,86 @@
+import json { Json }
+import random
+
+const best_roll = 0.0
+const worst_roll = 1.0 - F64.epsilon() / 2.0
+
+fn flat_tiers(rates: [F64]) -> Tiers { Tiers.new(rates.map(rate => Chance.new(rate, :flat))) }
+
+fn gold_and_silver() -> Tiers {
+  Tiers.new([Chance.new(0.2, :flat, limit: 5), Chance.new(0.4, :flat, limit: 2)])
+}
+
+// Plays a newcomer's draws. Each letter says which tiers roll a win: Gold, Silver, Both or neither.
+fn play(luck: Str) -> Text {
+  tiers = gold_and_silver()
+  var counter = tiers.new_counter(), paid = ""
+  for letter in luck.chars {
+    gold = if letter is 'G' | 'B' { best_roll } else { worst_roll }
+    silver = if letter is 'S' | 'B' { best_roll } else { worst_roll }
+    won = tiers.draw_with(edit counter, [gold, silver])
+    paid.add(if won is some(tier) { ["G", "S"][tier] } else { "." })
+  }
+
+  paid
+}
+
+test "when two guarantees meet, the rarer is paid, and the other on the next draw" {
+  expect play(".............") == "..S..GS.S..GS"
+}
+
+test "a guarantee stays owed through a run of rarer wins" { expect play("..GG..") == "..GGSS" }
+
+test "a rarer win doesn't put off a lower tier's guarantee" { expect play("G..") == "G.S" }
+
+test "lucky wins that were displaced are all paid" { expect play("BB...") == "GGSSS" }
+
+test "tiers that can't all be honored are refused" {
+  expect flat_tiers([]) fails :empty
+  expect flat_tiers([0.01, 0.2, 0.1]) fails :out_of_order(2)
+  expect flat_tiers([0.6, 0.7]) fails :overfull(_)
+  expect flat_tiers([0.1, 0.3, 0.6]) fails :overfull(_)
+  expect flat_tiers([0.08, 0.35, 0.57]) fails :overfull(_)
+}
+
+test "ties, a nearly full table and one certain tier are accepted" {
+  expect Tiers.new([Chance.new(0.2, :linear), Chance.new(0.2, :flat), Chance.new(0.2)]) succeeds
+  expect flat_tiers([0.4, 0.599]) succeeds
+  expect flat_tiers([1.0]) succeeds
+}
+
+test "a counter for another number of tiers is refused, and left as it was" {
+  size = each(0, 1, 3)
+  before = Counter { tiers: List.filled(size, Tally { misses: 1, owed: 1 }) }
+  var counter = copy before, rng = random.new(1)
+  expect gold_and_silver().draw(edit counter, edit rng) fails WrongCounter { expected_tiers: 2, .. }
+  expect counter == before
+}
+
+data Player is Json { counter: Counter }
+
+test "what's owed survives being saved" {
+  tiers = gold_and_silver()
+  var player = Player { counter: tiers.new_counter() }
+  expect tiers.draw_with(edit player.counter, [best_roll, best_roll]) == 0
+
+  var loaded = json.decode<Player>(json.encode(player))
+  expect tiers.draw_with(edit loaded.counter, [worst_roll, worst_roll]) == 1
+}
+
+test "crowded tiers are each paid at their promised rate" {
+  tiers = Tiers.new([
+    Chance.new(0.05, :ramp(after: 20, step: 0.1), limit: 29),
+    Chance.new(0.15, :geometric(1.5), limit: 11),
+    Chance.new(0.3, :linear),
+    Chance.new(0.4, :flat, limit: 3),
+  ])
+
+  var counter = tiers.new_counter(), rng = random.new(7), paid = [0; 4]
+  for _ in 0..1_000_000 {
+    if tiers.draw(edit counter, edit rng) is some(tier) { paid[tier] += 1 }
+  }
+
+  for tier, promised in [0.05, 0.15, 0.3, 0.4] {
+    expect (F64(paid[tier]) / 1e6).is_near(promised, 0.001)
+  }
+}
