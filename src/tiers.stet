@@ -75,6 +75,13 @@ pub fn Tiers.new_counter(self) -> Counter {
 
 // Runs one draw, and returns the tier that it pays, or none for a miss.
 pub fn Tiers.draw(self, edit counter: Counter, edit rng: Rng) -> Size? fails WrongCounter {
+  claim fails == (old counter.tiers.size != @chances.size)
+  claim if succeeds {
+    @keeps_guarantees(old counter, counter, result)
+  } else {
+    counter == old counter
+  }
+
   rolls = List<Roll>.filled_by(@chances.size, _ => rng.float())
   @draw_with(edit counter, rolls)
 }
@@ -82,6 +89,30 @@ pub fn Tiers.draw(self, edit counter: Counter, edit rng: Rng) -> Size? fails Wro
 // The same as `draw`, with independent rolls from a source of your own.
 pub fn Tiers.draw_with(self, edit counter: Counter, rolls: [Roll]) -> Size? fails WrongCounter {
   require rolls.size == @chances.size, "each tier needs one roll"
+
+  claim fails == (old counter.tiers.size != @chances.size)
+  claim if succeeds {
+    @keeps_guarantees(old counter, counter, result)
+  } else {
+    counter == old counter
+  }
+
+  // Each tier earns a win exactly when it would have won alone, and only paying it clears the debt.
+  claim if succeeds {
+    every tier, chance in @chances {
+      before = (old counter).tiers[tier]
+      has_earned = rolls[tier] < chance.after(before.misses)
+      counter.tiers[tier].misses == (if has_earned { 0 } else { before.misses + 1 })
+        and counter.tiers[tier].owed == before.owed + Int(has_earned) - Int(result == tier)
+    }
+  }
+
+  // A win is only left owed by a draw that pays that tier or a rarer one.
+  claim if succeeds {
+    every tier, tally in counter.tiers {
+      if tally.owed > 0 { is_at_least(result, tier) }
+    }
+  }
 
   if counter.tiers.size != @chances.size {
     fail WrongCounter { expected_tiers: @chances.size, found_tiers: counter.tiers.size }
@@ -100,4 +131,23 @@ pub fn pay_rarest(edit counter: Counter) -> Size? {
   tier = try counter.tiers.find_where(tally => tally.owed > 0)
   counter.tiers[tier].owed -= 1
   tier
+}
+
+// Whether a draw paid this tier or a rarer one.
+pub spec fn is_at_least(paid: Size?, tier: Int) -> Bool { paid is some(rarity) and rarity <= tier }
+
+// What the guarantees need of one draw, whatever its rolls. A tier that's owed a win or has reached
+// its limit is paid or displaced, and a tier that isn't paid loses no ground.
+pub spec fn Tiers.keeps_guarantees(self, before: Counter, after: Counter, paid: Size?) -> Bool {
+  before.tiers.size == after.tiers.size == @chances.size
+    and (paid is none or is_at_least(paid, @chances.size - 1))
+    and every tier, chance in @chances {
+      was = before.tiers[tier]
+      now = after.tiers[tier]
+      if was.owed > 0 or chance.is_guaranteed(was.misses) {
+        is_at_least(paid, tier) and (paid == tier or now.owed > 0)
+      } else {
+        paid == tier or now.owed > 0 or now.misses == was.misses + 1
+      }
+    }
 }
