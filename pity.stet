@@ -3,6 +3,7 @@
 pub module
 
 import ./src/chance
+import ./src/report
 import ./src/shape
 import ./src/tiers
 import ./src/waits
@@ -21,6 +22,7 @@ pub type BadShape = shape.BadShape
 pub type Tiers = tiers.Tiers
 pub type Counter = tiers.Counter
 pub type Tally = tiers.Tally
+pub type TierReport = report.TierReport
 
 // What `Tiers.new` and a draw among tiers can fail with.
 pub type BadTiers = tiers.BadTiers

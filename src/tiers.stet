@@ -6,6 +6,7 @@
 
 import random { Rng }
 import ./chance { Chance, Roll, rate_tolerance }
+import ./report { TierReport }
 
 // A tier is known by its position, and 0 is the rarest.
 pub type Tiers { pub readonly chances: List<Chance> }
@@ -124,6 +125,17 @@ pub fn Tiers.draw_with(self, edit counter: Counter, rolls: [Roll]) -> Size? fail
   }
 
   pay_rarest(edit counter)
+}
+
+// The rates and waits that the draws give, rarest first. The spread of each lower tier's waits is
+// estimated from this many simulated wins.
+pub fn Tiers.report(self, samples: Size = 1_000_000) -> List<TierReport> {
+  require samples >= 1, "a report needs at least one sample"
+
+  alone = @chances.map(chance => chance.waits())
+
+  // A tier isn't affected by those below it.
+  List.filled_by(alone.size, tier => report.of_last(alone[..tier + 1], samples))
 }
 
 // Settles a draw by paying one win of the rarest tier that's owed any.

@@ -2,6 +2,7 @@
 //
 // A wait counts the draw that wins, so a wait of 10 is nine misses and then a win.
 
+import random { Rng }
 import ./search { first_where }
 
 // Droughts that are less likely than this are left out. No F64 could tell 1 from 1 minus this.
@@ -33,6 +34,10 @@ pub type Waits {
   pub readonly mean: F64,
   // The longest wait that's possible, or none if no length is guaranteed.
   pub readonly longest: Int?,
+  // How many simulated waits `chance_within` and `quantile` are estimated from, or none if they're
+  // calculated. The mean is always calculated.
+  pub readonly samples: Size?,
+  // These are in order, and a draw that falls between two of them never wins.
   stretches: List<Stretch>,
 }
 
@@ -58,7 +63,29 @@ pub fn of_climb(chance_after: fn(Size) -> F64) -> Waits {
 
   longest_drought = first_where(0, Size.largest(), drought => chance_after(drought) == 1.0)
   longest = if longest_drought < Size.largest() { some(longest_drought + 1) } else { none }
-  Waits { mean, longest, stretches }
+  Waits { mean, longest, samples: none, stretches }
+}
+
+// Estimates the waits from a sample of them, when only their mean can be calculated.
+pub fn of_sample(take sample: List<Int>, mean: F64) -> Waits {
+  require not sample.is_empty()
+
+  sample.sort()
+  var stretches = List<Stretch>(), remaining = sample.size, reach = 1.0
+  for equal in sample.chunks_by(wait => wait) {
+    chance = F64(equal.size) / F64(remaining)
+    stretch = Stretch { misses: equal[0] - 1, draws: 1, chance, reach }
+    stretches.push(stretch)
+    reach = stretch.reach_after(1)
+    remaining -= equal.size
+  }
+
+  Waits { mean, longest: none, samples: sample.size, stretches }
+}
+
+// Picks a wait at random, without running its draws.
+pub fn pick(waits: Waits, edit rng: Rng) -> Int {
+  waits.quantile(max(rng.float(), F64.smallest_normal()))
 }
 
 // The chance that the next win comes within this many draws of the last one.

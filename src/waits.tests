@@ -45,6 +45,14 @@ test "stretches agree with multiplying out one draw at a time" {
   expect (waits.mean / (mean + reach)).is_near(1.0, 1e-7)
 }
 
+test "waits from a sample" {
+  waits = of_sample([9, 2, 5, 2], 4.0)
+  expect waits.mean == 4.0 and waits.samples == 4 and waits.longest is none
+  expect [1, 2, 4, 5, 8, 9].map(draws => waits.chance_within(draws))
+    == [0.0, 0.5, 0.5, 0.75, 0.75, 1.0]
+  expect [0.1, 0.5, 0.51, 0.99].map(share => waits.quantile(share)) == [2, 2, 5, 9]
+}
+
 type Share = F64 where 0.0 < it < 1.0
 
 test "a quantile is the fewest draws that cover its share" (
