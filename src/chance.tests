@@ -148,3 +148,8 @@ test "real draws have the rate and the waits that are reported" {
     expect share.is_near(reported.chance_within(draws), 0.006)
   }
 }
+
+test "a rare rate, whose climb is calculated in stretches, is kept too" {
+  shape: Shape = each(:linear, :ramp(after: 300_000, step: 1e-9), :geometric(1.0001))
+  expect (plain_rate(Chance.new(4e-6, shape)) / 4e-6).is_near(1.0, 1e-7)
+}
