@@ -63,7 +63,7 @@ pub type Chance {
 // Solves for the starting chance that wins this share of all draws in the long run.
 pub fn Chance.new(rate: F64, shape: Shape = :linear, limit: Size? = none) -> Chance
     fails UnworkableRate | NotARate | BadShape {
-  claim if succeeds { result.limit == limit }
+  claim if succeeds { result.target == rate and result.limit == limit }
 
   // The limit alone wins once in every limit + 1 draws, so no lower rate is ever promised.
   claim if limit is some(misses) and rate < 1.0 / F64(misses + 1) { fails }
