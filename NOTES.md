@@ -19,3 +19,18 @@
 6. A rate that can't be kept is refused, and the rate that I'm offered in its place is the nearest
    one that works.
 7. The rates and waits that are reported are the ones that the draws really give.
+
+## Other rules that a user would notice
+- A lower tier's climb starts again on the draw that earns its win, and not on the one that pays it.
+  It goes on rolling while it's owed, so it can be owed several wins, and be paid twice in a row.
+- Of two tiers with the same rate, the one that's listed first counts as the rarer.
+- Several tiers' rates have to leave at least one draw in a million to miss. The closer they come to
+  that, the more wins the commonest tier is owed at a time. A single tier may have a rate of 1.
+- A list with no tiers is refused.
+- A counter can be used with retuned tiers, if there are as many. Its tallies go by position, and one
+  that's already past a lowered limit earns its win on the next draw.
+- At exactly the lowest workable rate the starting chance may be 0, so that only the limit or the
+  ramp ever wins.
+- A participant's first wait is like any other, so over a few draws the share that win is below the
+  long-run rate.
+- The same tiers always get the same report.

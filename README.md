@@ -1,3 +1,121 @@
 # pity
 
 Yes-or-no draws whose odds rise after each miss, calibrated to a promised long-run rate.
+
+With plain dice, one in a hundred people who are promised "one in five" will miss twenty times in a
+row. Give this package the rate, a shape for the climb and, if you like, a longest drought. It
+solves for the starting chance that keeps the rate, and runs draws from a small counter that you
+keep for each participant. It uses no ports, so the randomness and the storage are yours.
+
+Add it to a program with `stet add PATH/TO/THIS/FOLDER games/pity`. For a tour, build
+demo/main.stet with `stet build demo/main.stet -o tmp/demo`, and run tmp/demo.
+
+## One chance
+
+```stet
+import games/pity { Chance }
+import random
+
+fn main() {
+  // One in five, and never more than 9 misses in a row.
+  chance = Chance.new(0.2, :linear, limit: 9)
+  Console.print("starts at {chance.start.to_fixed(4)}")  // starts at 0.0550
+
+  var rng = random.new(Random.bytes(8).load_le64(0))
+  var misses: Size = 0  // Keep one of these for each participant.
+  for _ in 0..20 {
+    Console.print(if chance.draw(edit misses, edit rng) { "win" } else { "miss" })
+  }
+}
+```
+
+The limit counts misses, so "guaranteed by the 90th draw" is `limit: 89`.
+
+| Shape | The chance after `m` misses, up to 1 |
+|-|-|
+| `:flat` | `start` |
+| `:linear`, the default | `start × (m + 1)` |
+| `:ramp(after: 72, step: 0.06)` | `start`, plus 0.06 for each miss after the 72nd |
+| `:geometric(1.5)` | `start × 1.5^m` |
+| `:multiples([1.0, 2.0, 5.0])` | `start`, and then 1, 2 and from then on 5 times `start` |
+
+`chance.after(misses)` is the chance of the next draw, `chance.rate()` is the long-run rate, and
+`chance.waits()` describes the draws from one win to the next. A `Waits` has `mean`, `longest`,
+`quantile(0.99)` and `chance_within(10)`.
+
+A limit of 9 wins at least one draw in ten by itself, so `Chance.new(0.05, limit: 9)` fails with
+`UnworkableRate { nearest: 0.1, obstacle: :limit }`. So does a rate that's lower than the shape's
+climb allows, below one in a billion, or above 1, each with its own `nearest` and `obstacle`. A shape
+that falls fails with `BadShape`, and NaN with `NotARate`.
+
+## Several tiers
+
+```stet
+import games/pity { Chance, Tiers }
+import random
+
+fn main() {
+  names = ["legendary", "epic"]  // Rarest first.
+  loot = Tiers.new([
+    Chance.new(0.016, :ramp(after: 72, step: 0.06), limit: 89),
+    Chance.new(0.13, :linear, limit: 9),
+  ])
+
+  // legendary: 0.016, and 99% of waits are at most 83
+  // epic: 0.130, and 99% of waits are at most 10
+  for tier, report in loot.report() {
+    wait = report.waits.quantile(0.99)
+    Console.print("{names[tier]}: {report.rate.to_fixed(3)}, and 99% of waits are at most {wait}")
+  }
+
+  var rng = random.new(Random.bytes(8).load_le64(0))
+  var counter = loot.new_counter()  // Keep one of these for each participant.
+  for _ in 0..20 {
+    won = loot.draw(edit counter, edit rng)
+    Console.print(if won is some(tier) { names[tier] } else { "common" })
+  }
+}
+```
+
+A draw pays at most one tier. When several win together the rarest is paid, and the others stay owed
+until a draw that pays nothing rarer. That goes for lucky wins as well as guaranteed ones, so every
+tier keeps its own rate. The rates must add up to less than 1: leave your commonest prize out, and
+give it for a miss.
+
+`report()` gives each tier's `rate`, its `waits`, and the `late_share` of its wins that a rarer one
+delays. Rates, mean waits and all of the rarest tier's figures are calculated. A lower tier's other
+figures are estimated from a million simulated wins, which typically puts a share within 0.002, and
+says little about waits that are rarer than one in ten thousand. Its `longest` is none, since rarer
+wins can keep displacing it.
+
+## In a real program
+
+- A `Counter` is two numbers for each tier. Put it in a record of yours that `is Json` or
+  `is Bytes`, and save it in the same change as the prize.
+- `random.Rng` can be predicted from its output. If prizes are worth money, call `draw_with` in
+  place of `draw`, with a roll of `F64(Random.below(1 << 53)) / F64(1 << 53)`. `Tiers.draw_with`
+  takes a list with a separate roll for each tier.
+- Make each `Chance` once, and share it. That takes about 10 ms at everyday rates, and under a second
+  at the rarest. A report on three tiers takes about 0.1 s, and a draw among them about 25 ns.
+
+## What's proved
+
+For any rolls, and any number of draws from a new counter (proved.stet):
+- A single chance, or the first of several tiers, never misses more times in a row than its limit.
+- Once a lower tier has missed as often as its limit, every draw pays it or a rarer tier, until it
+  has been paid.
+- With `draw_with`, what a tier has been paid and is still owed is exactly what it would have won
+  alone from the same rolls. `draw` just passes it rolls from your generator.
+
+For each call:
+- A draw by `draw_with` only leaves a win owed if it pays that tier or a rarer one.
+- A rate below 1 / (limit + 1) is never accepted, and nor are tiers that aren't listed rarest first.
+- A draw refuses a counter exactly when it has the wrong number of tiers, and leaves it unchanged.
+
+**Checked on every call:** `Chance.new` panics unless the rate that it calculates for its answer is
+within one part in a million of the target.
+
+**Only tested:** everything that's worked out in floats. That is, that the calculated rates and waits
+are the ones that draws really give, that a miss never lowers the odds, that workable rates are
+accepted, and that `nearest` is the nearest of them. The tests compare with published tables, with
+sums taken one draw at a time, and with long runs of real draws.

@@ -1,0 +1,17 @@
+// The figures that README.md quotes.
+
+test "the README's single chance" {
+  expect Chance.new(0.2, :linear, limit: 9).start.to_fixed(4) == "0.0550"
+  expect Chance.new(0.05, limit: 9) fails UnworkableRate { obstacle: :limit, .. }
+  expect (1.0 - Chance.new(0.2, :flat).waits().chance_within(20)).to_fixed(2) == "0.01"
+}
+
+test "the README's tiers" {
+  loot = Tiers.new([
+    Chance.new(0.016, :ramp(after: 72, step: 0.06), limit: 89),
+    Chance.new(0.13, :linear, limit: 9),
+  ])
+
+  expect loot.report().map(tier => (tier.rate.to_fixed(3), tier.waits.quantile(0.99)))
+    == [("0.016", 83), ("0.130", 10)]
+}
