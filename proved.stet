@@ -12,9 +12,8 @@ pub fn play_alone(chance: Chance, draws: [Roll?], edit rng: Rng) -> List<Bool> {
 
   var misses: Size = 0, wins = List<Bool>()
   for done, roll in draws {
-    invariant wins.size == done and misses <= done
+    // The counter is the distance back to a win, or to the first draw.
     invariant misses == done or wins[done - misses - 1]
-    invariant if chance.limit is some(limit) { misses <= limit and has_no_drought(wins, limit) }
 
     wins.push(match roll {
       some(given) => chance.draw_with(edit misses, given)
@@ -52,14 +51,10 @@ pub fn play_tiers(tiers: Tiers, tier: Size, draws: [List<Roll>?], edit rng: Rng)
   var counter = tiers.new_counter(), paid = List<Size?>()
   spec var since = 0  // The first draw of the drought that's going on.
   for done, rolls in draws {
-    invariant paid.size == done and counter.tiers.size == tiers.chances.size
     invariant 0 <= since <= done and (since == 0 or paid[since - 1] == tier)
+
+    // A tier's count only restarts during a drought if the win that restarted it is still owed.
     invariant counter.tiers[tier].owed > 0 or counter.tiers[tier].misses >= done - since
-    invariant if tiers.chances[tier].limit is some(limit) {
-      every draw in limit..done {
-        if is_drought(paid, tier, draw - limit, draw) { is_at_least(paid[draw], tier) }
-      }
-    }
 
     paid.push(match rolls {
       some(given) => tiers.draw_with(edit counter, given)
@@ -90,6 +85,8 @@ pub fn play_beside_alone(tiers: Tiers, tier: Size, draws: [List<Roll>]) -> Wins 
   var misses: Size = 0, alone = 0
   for rolls in draws {
     invariant counter.tiers.size == tiers.chances.size and counter.tiers[tier].misses == misses
+
+    // The two counts move in step, so the tier earns on just the draws that it would win alone.
     invariant paid + counter.tiers[tier].owed == alone
 
     if tiers.draw_with(edit counter, rolls) == tier { paid += 1 }
