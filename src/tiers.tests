@@ -84,3 +84,13 @@ test "crowded tiers are each paid at their promised rate" {
     expect (F64(paid[tier]) / 1e6).is_near(promised, 0.001)
   }
 }
+
+test "a refusal says what's wrong" {
+  expect "{BadTiers.out_of_order(2)}"
+    == "tier 2 is rarer than the one before; list the rarest first"
+  expect "{BadTiers.overfull(1.25)}"
+    == "the rates add up to 1.25, but must leave room for draws that miss"
+
+  expect "{WrongCounter { expected_tiers: 2, found_tiers: 3 }}"
+    == "the counter has 3 tiers instead of 2"
+}
