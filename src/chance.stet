@@ -140,4 +140,6 @@ pub spec fn Chance.is_guaranteed(self, misses: Int) -> Bool {
 pub fn Chance.rate(self) -> F64 { 1.0 / @waits().mean }
 
 // How many draws it takes to get from one win to the next, or for a newcomer to get the first.
-pub fn Chance.waits(self) -> Waits { waits.of_climb(misses => @after(misses)) }
+pub fn Chance.waits(self) -> Waits {
+  waits.of_climb(misses => @after(misses), shapes.smooth_from(@shape))
+}

@@ -153,3 +153,9 @@ test "a rare rate, whose climb is calculated in stretches, is kept too" {
   shape: Shape = each(:linear, :ramp(after: 300_000, step: 1e-9), :geometric(1.0001))
   expect (plain_rate(Chance.new(4e-6, shape)) / 4e-6).is_near(1.0, 1e-7)
 }
+
+test "multiples that rise in stairs too low to end a stretch keep their rate" {
+  (rate, width, rise) = each((1e-3, 8, 1e-5), (1e-4, 16, 3e-5), (1e-4, 64, 1e-5))
+  stairs = List.filled_by(40_000, misses => 1.0 + rise * F64(misses / width))
+  expect (plain_rate(Chance.new(rate, :multiples(stairs))) / rate).is_near(1.0, 1e-7)
+}

@@ -57,3 +57,8 @@ pub fn chance_after(shape: Shape, start: F64, misses: Size) -> F64 {
 
   if chance < 1.0 { chance } else { 1.0 }
 }
+
+// The number of misses from which the chance follows a formula, and not a list that can jump.
+pub fn smooth_from(shape: Shape) -> Size {
+  if shape is :multiples(multiples) { multiples.size } else { 0 }
+}

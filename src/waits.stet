@@ -42,8 +42,8 @@ pub type Waits {
 }
 
 // Works out the waits from the chance of a win after each number of misses. That chance must never
-// fall, and must be 1 after the largest Size.
-pub fn of_climb(chance_after: fn(Size) -> F64) -> Waits {
+// fall, and must be 1 after the largest Size. It may rise unevenly until `smooth_from` misses.
+pub fn of_climb(chance_after: fn(Size) -> F64, smooth_from: Size = 0) -> Waits {
   var stretches = List<Stretch>(), misses = 0, draws = 1, reach = 1.0, mean = 0.0
   while reach > negligible {
     first = chance_after(misses)
@@ -54,7 +54,15 @@ pub fn of_climb(chance_after: fn(Size) -> F64) -> Waits {
       last = chance_after(misses + draws - 1)
     }
 
-    stretch = Stretch { misses, draws, chance: (first + last) / 2.0, reach }
+    // On an uneven climb, a stretch's ends can be wrong about its middle, and the errors add up.
+    var chance = (first + last) / 2.0
+    if misses < smooth_from and first != last {
+      var total = 0.0
+      for draw in 0..draws { total += chance_after(misses + draw) }
+      chance = total / F64(draws)
+    }
+
+    stretch = Stretch { misses, draws, chance, reach }
     stretches.push(stretch)
     mean += stretch.mean_draws()
     reach = stretch.reach_after(draws)
