@@ -3,7 +3,7 @@
 
 import random { Rng }
 import ./src/chance { Chance, Roll }
-import ./src/tiers { Tiers, is_at_least }
+import ./src/tiers { Tiers, is_at_least, next_rolls }
 
 // A chance never misses more times in a row than its limit. A draw with no roll uses `rng`.
 pub fn play_alone(chance: Chance, draws: [Roll?], edit rng: Rng) -> List<Bool> {
@@ -75,21 +75,29 @@ spec fn is_drought(paid: [Size?], tier: Int, from: Int, to: Int) -> Bool {
 pub data Wins { paid: Int, owed: Int, alone: Int }
 
 // What a tier has been paid and is still owed is just what it would have won from the same rolls
-// if there had been no other tiers. So no win is lost or paid twice.
-pub fn play_beside_alone(tiers: Tiers, tier: Size, draws: [List<Roll>]) -> Wins {
+// if there had been no other tiers. So no win is lost or paid twice. A draw with no rolls uses
+// `rng`.
+pub fn play_beside_alone(tiers: Tiers, tier: Size, draws: [List<Roll>?], edit rng: Rng) -> Wins {
   require tier < tiers.chances.size
 
   claim succeeds and result.paid + result.owed == result.alone
 
   var counter = tiers.new_counter(), paid = 0
   var misses: Size = 0, alone = 0
-  for rolls in draws {
+  for given in draws {
     invariant counter.tiers.size == tiers.chances.size and counter.tiers[tier].misses == misses
 
     // The two counts move in step, so the tier earns on just the draws that it would win alone.
     invariant paid + counter.tiers[tier].owed == alone
 
-    if tiers.draw_with(edit counter, rolls) == tier { paid += 1 }
+    rolls = given else next_rolls(tiers, rng)
+    won = if given is none {
+      tiers.draw(edit counter, edit rng)
+    } else {
+      tiers.draw_with(edit counter, rolls)
+    }
+
+    if won == tier { paid += 1 }
     if tiers.chances[tier].draw_with(edit misses, rolls[tier]) { alone += 1 }
   }
 

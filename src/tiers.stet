@@ -83,8 +83,22 @@ pub fn Tiers.draw(self, edit counter: Counter, edit rng: Rng) -> Size? fails Wro
     counter == old counter
   }
 
-  rolls = List<Roll>.filled_by(@chances.size, _ => rng.float())
+  claim if succeeds {
+    @settles(old counter, next_rolls(self, old rng), counter, result)
+  }
+
+  rolls = roll_each(@chances.size, edit rng)
   @draw_with(edit counter, rolls)
+}
+
+fn roll_each(tiers: Size, edit rng: Rng) -> List<Roll> {
+  List<Roll>.filled_by(tiers, _ => rng.float())
+}
+
+// The rolls that `draw` would take from this generator. It's here for claims to name them.
+pub fn next_rolls(tiers: Tiers, rng: Rng) -> List<Roll> {
+  var ahead = copy rng
+  roll_each(tiers.chances.size, edit ahead)
 }
 
 // The same as `draw`, with independent rolls from a source of your own.
@@ -98,22 +112,7 @@ pub fn Tiers.draw_with(self, edit counter: Counter, rolls: [Roll]) -> Size? fail
     counter == old counter
   }
 
-  // Each tier earns a win exactly when it would have won alone, and only paying it clears the debt.
-  claim if succeeds {
-    every tier, chance in @chances {
-      before = (old counter).tiers[tier]
-      has_earned = rolls[tier] < chance.after(before.misses)
-      counter.tiers[tier].misses == (if has_earned { 0 } else { before.misses + 1 })
-        and counter.tiers[tier].owed == before.owed + Int(has_earned) - Int(result == tier)
-    }
-  }
-
-  // A win is only left owed by a draw that pays that tier or a rarer one.
-  claim if succeeds {
-    every tier, tally in counter.tiers {
-      if tally.owed > 0 { is_at_least(result, tier) }
-    }
-  }
+  claim if succeeds { @settles(old counter, rolls, counter, result) }
 
   if counter.tiers.size != @chances.size {
     fail WrongCounter { expected_tiers: @chances.size, found_tiers: counter.tiers.size }
@@ -147,6 +146,27 @@ pub fn pay_rarest(edit counter: Counter) -> Size? {
 
 // Whether a draw paid this tier or a rarer one.
 pub spec fn is_at_least(paid: Size?, tier: Int) -> Bool { paid is some(rarity) and rarity <= tier }
+
+// All that a draw does with these rolls. Each tier earns a win exactly when it would have won
+// alone, only paying it clears the debt, and a win is only left owed if that tier or a rarer one is
+// paid.
+pub spec fn Tiers.settles(
+  self,
+  before: Counter,
+  rolls: [Roll],
+  after: Counter,
+  paid: Size?,
+) -> Bool {
+  before.tiers.size == rolls.size == after.tiers.size == @chances.size
+    and every tier, chance in @chances {
+      was = before.tiers[tier]
+      now = after.tiers[tier]
+      has_earned = rolls[tier] < chance.after(was.misses)
+      now.misses == (if has_earned { 0 } else { was.misses + 1 })
+        and now.owed == was.owed + Int(has_earned) - Int(paid == tier)
+        and (now.owed == 0 or is_at_least(paid, tier))
+    }
+}
 
 // What the guarantees need of one draw, whatever its rolls. A tier that's owed a win or has reached
 // its limit is paid or displaced, and a tier that isn't paid loses no ground.

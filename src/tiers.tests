@@ -56,6 +56,38 @@ test "a counter for another number of tiers is refused, and left as it was" {
   expect counter == before
 }
 
+type Debt = Size where it <= 1_000_000
+
+test "a draw from a generator gives each tier the next roll, whatever is owed" (
+  seed: u64,
+  debts: [Debt; 2],
+) {
+  tiers = gold_and_silver()
+  var counter = Counter { tiers: debts.map(owed => Tally { owed }) }, rng = random.new(seed)
+  var twin = copy counter, twin_rng = random.new(seed)
+  for _ in 0..30 {
+    rolls: List<Roll> = [twin_rng.float(), twin_rng.float()]
+    expect tiers.draw(edit counter, edit rng) == tiers.draw_with(edit twin, rolls)
+    expect counter == twin
+  }
+}
+
+test "a thousand displaced wins are all paid" {
+  tiers = gold_and_silver()
+  var counter = tiers.new_counter(), rng = random.new(1)
+  for _ in 0..1000 {
+    expect tiers.draw_with(edit counter, [best_roll, best_roll]) == 0
+  }
+
+  var paid = 0, earned = 1000
+  while tiers.draw(edit counter, edit rng) is some(tier) {
+    paid += Int(tier == 1)
+    earned += Int(counter.tiers[1].misses == 0)
+  }
+
+  expect paid == earned
+}
+
 data Player is Json { counter: Counter }
 
 test "what's owed survives being saved" {
