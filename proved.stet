@@ -1,66 +1,106 @@
-// Laws about whole runs of draws. Each function plays a newcomer's draws through the real code, and
-// its claims are worded in terms of what that participant sees. Nothing imports this file.
+// Laws about whole runs of draws. Each function plays one participant's draws through the real
+// code, and its claims are worded in terms of what that participant sees. Nothing imports this
+// file.
+//
+// A run starts from any saved counter, of which a newcomer's is one, and each of its draws may use
+// odds that have been retuned since the last.
 
+import bytes { Bytes }
+import json { Json }
 import random { Rng }
 import ./src/chance { Chance, Roll }
-import ./src/tiers { Tiers, is_at_least, next_rolls }
+import ./src/tiers { Counter, Tally, Tiers, is_at_least, next_rolls }
 
-// A chance never misses more times in a row than its limit. A draw with no roll uses `rng`.
-pub fn play_alone(chance: Chance, draws: [Roll?], edit rng: Rng) -> List<Bool> {
+// A draw with no roll uses the run's generator.
+pub data LoneDraw { chance: Chance, roll: Roll? }
+
+// A chance never misses more times in a row than its limit, counting the misses that were saved.
+pub fn play_alone(saved: Size, draws: [LoneDraw], edit rng: Rng) -> List<Bool> {
   claim result.size == draws.size
-  claim if chance.limit is some(limit) { has_no_drought(result, limit) }
+  claim every at, draw in draws {
+    if draw.chance.limit is some(limit) and saved + at >= limit {
+      any earlier in max(at - limit, 0)..=at { result[earlier] }
+    }
+  }
 
-  var misses: Size = 0, wins = List<Bool>()
-  for done, roll in draws {
-    // The counter is the distance back to a win, or to the first draw.
-    invariant misses == done or wins[done - misses - 1]
+  var misses = saved, wins = List<Bool>()
+  for done, draw in draws {
+    // The counter is the distance back to a win, which may have come before this run.
+    invariant misses == saved + done or (misses < done and wins[done - misses - 1])
 
-    wins.push(match roll {
-      some(given) => chance.draw_with(edit misses, given)
-      none => chance.draw(edit misses, edit rng)
+    wins.push(match draw.roll {
+      some(roll) => draw.chance.draw_with(edit misses, roll)
+      none => draw.chance.draw(edit misses, edit rng)
     })
   }
 
   wins
 }
 
-// Whether every limit + 1 draws in a row have a win among them.
-spec fn has_no_drought(wins: [Bool], limit: Size) -> Bool {
-  every last in limit..wins.size {
-    any draw in last - limit..=last { wins[draw] }
+// A draw with no rolls uses the run's generator.
+pub data Draw { tiers: Tiers, rolls: List<Roll>? }
+
+fn Draw.play(self, edit counter: Counter, edit rng: Rng) -> Size? {
+  match @rolls {
+    some(rolls) => @tiers.draw_with(edit counter, rolls)
+    none => @tiers.draw(edit counter, edit rng)
   }
 }
 
-// Once a tier has missed as often as its limit, every draw pays it or a rarer tier, until it has
-// been paid. A draw with no rolls uses `rng`.
-pub fn play_tiers(tiers: Tiers, tier: Size, draws: [List<Roll>?], edit rng: Rng) -> List<Size?> {
-  require tier < tiers.chances.size
+// Whether every draw has as many tiers as the counter, which is all that a retuning has to keep.
+fn all_fit(draws: [Draw], counter: Counter) -> Bool {
+  draws.all(draw => draw.tiers.chances.size == counter.tiers.size)
+}
+
+// Returns the tier that each draw paid.
+pub fn play_tiers(saved: Counter, tier: Size, draws: [Draw], edit rng: Rng) -> List<Size?> {
+  require tier < saved.tiers.size, all_fit(draws, saved)
 
   claim succeeds and result.size == draws.size
-  claim if succeeds and tiers.chances[tier].limit is some(limit) {
-    every draw in limit..result.size {
-      if is_drought(result, tier, draw - limit, draw) { is_at_least(result[draw], tier) }
+
+  // Once a tier has missed as often as its limit, every draw pays it or a rarer tier until it has
+  // been paid, even if the limit is raised or removed in between.
+  claim if succeeds {
+    every due, draw in draws {
+      if has_reached(draw.tiers.chances[tier].limit, saved.tiers[tier], result, tier, due) {
+        is_served_from(result, tier, due)
+      }
     }
   }
 
+  // So it is with a win that was still owed when the counter was saved.
+  claim if succeeds and saved.tiers[tier].owed > 0 { is_served_from(result, tier, 0) }
+
   // Nothing is rarer than tier 0, so that one never misses more times in a row than its limit.
-  claim if succeeds and tier == 0 and tiers.chances[0].limit is some(limit) {
-    every draw in limit..result.size { not is_drought(result, 0, draw - limit, draw + 1) }
+  claim if succeeds and tier == 0 {
+    every at, draw in draws {
+      if has_reached(draw.tiers.chances[0].limit, saved.tiers[0], result, 0, at) { result[at] == 0 }
+    }
   }
 
-  var counter = tiers.new_counter(), paid = List<Size?>()
-  spec var since = 0  // The first draw of the drought that's going on.
-  for done, rolls in draws {
+  var counter = copy saved, paid = List<Size?>()
+  spec var since = 0  // The first draw of this run in the drought that's going on.
+  for done, draw in draws {
+    invariant paid.size == done and counter.tiers.size == saved.tiers.size
     invariant 0 <= since <= done and (since == 0 or paid[since - 1] == tier)
+    invariant is_drought(paid, tier, since, done)
 
     // A tier's count only restarts during a drought if the win that restarted it is still owed.
-    invariant counter.tiers[tier].owed > 0 or counter.tiers[tier].misses >= done - since
+    invariant counter.tiers[tier].owed > 0
+      or counter.tiers[tier].misses
+        >= done - since + if since == 0 { saved.tiers[tier].misses } else { 0 }
 
-    paid.push(match rolls {
-      some(given) => tiers.draw_with(edit counter, given)
-      none => tiers.draw(edit counter, edit rng)
-    })
+    invariant if saved.tiers[tier].owed > 0 {
+      is_served_from(paid, tier, 0) and (since > 0 or counter.tiers[tier].owed > 0)
+    }
 
+    invariant every due in 0..done {
+      if has_reached(draws[due].tiers.chances[tier].limit, saved.tiers[tier], paid, tier, due) {
+        is_served_from(paid, tier, due) and (since > due or counter.tiers[tier].owed > 0)
+      }
+    }
+
+    paid.push(draw.play(edit counter, edit rng))
     spec since = if paid[done] == tier { done + 1 } else { since }
   }
 
@@ -72,34 +112,48 @@ spec fn is_drought(paid: [Size?], tier: Int, from: Int, to: Int) -> Bool {
   0 <= from <= to <= paid.size and every draw in from..to { paid[draw] != tier }
 }
 
-pub data Wins { paid: Int, owed: Int, alone: Int }
+// Whether the `limit` draws before this one all missed the tier, counting the saved misses.
+spec fn has_reached(limit: Size?, saved: Tally, paid: [Size?], tier: Int, at: Int) -> Bool {
+  limit is some(most)
+    and saved.misses + at >= most
+    and is_drought(paid, tier, max(at - most, 0), at)
+}
 
-// What a tier has been paid and is still owed is just what it would have won from the same rolls
-// if there had been no other tiers. So no win is lost or paid twice. A draw with no rolls uses
-// `rng`.
-pub fn play_beside_alone(tiers: Tiers, tier: Size, draws: [List<Roll>?], edit rng: Rng) -> Wins {
-  require tier < tiers.chances.size
+// Whether each draw from this one on pays this tier or a rarer one, until this tier has been paid.
+spec fn is_served_from(paid: [Size?], tier: Int, from: Int) -> Bool {
+  from >= 0 and every at in from..paid.size {
+    if is_drought(paid, tier, from, at) { is_at_least(paid[at], tier) }
+  }
+}
 
-  claim succeeds and result.paid + result.owed == result.alone
+// What a tier has been paid and is still owed is just what it was owed before, and what it would
+// have won from the same rolls if there had been no other tiers. So no win is lost or paid twice.
+pub fn play_beside_alone(saved: Counter, tier: Size, draws: [Draw], edit rng: Rng) -> Bool {
+  require tier < saved.tiers.size, all_fit(draws, saved)
 
-  var counter = tiers.new_counter(), paid = 0
-  var misses: Size = 0, alone = 0
-  for given in draws {
-    invariant counter.tiers.size == tiers.chances.size and counter.tiers[tier].misses == misses
+  claim succeeds and result
+
+  var counter = copy saved, paid = 0
+  var misses = saved.tiers[tier].misses, alone = 0
+  for draw in draws {
+    invariant counter.tiers.size == saved.tiers.size and counter.tiers[tier].misses == misses
 
     // The two counts move in step, so the tier earns on just the draws that it would win alone.
-    invariant paid + counter.tiers[tier].owed == alone
+    invariant paid + counter.tiers[tier].owed == saved.tiers[tier].owed + alone
 
-    rolls = given else next_rolls(tiers, rng)
-    won = if given is none {
-      tiers.draw(edit counter, edit rng)
-    } else {
-      tiers.draw_with(edit counter, rolls)
-    }
-
-    if won == tier { paid += 1 }
-    if tiers.chances[tier].draw_with(edit misses, rolls[tier]) { alone += 1 }
+    rolls = draw.rolls else next_rolls(draw.tiers, rng)
+    if draw.play(edit counter, edit rng) == tier { paid += 1 }
+    if draw.tiers.chances[tier].draw_with(edit misses, rolls[tier]) { alone += 1 }
   }
 
-  Wins { paid, owed: counter.tiers[tier].owed, alone }
+  paid + counter.tiers[tier].owed == saved.tiers[tier].owed + alone
+}
+
+// A record such as a game would keep a counter in.
+pub data Player is Json, Bytes { counter: Counter }
+
+// Saving a counter and loading it changes nothing, so a run can stop and go on at any draw.
+pub proof fn counter_survives_saving(player: Player) {
+  claim json.try_decode<Player>(json.encode(player)) == player
+  claim bytes.try_decode<Player>(bytes.encode(player)) == player
 }

@@ -1,3 +1,5 @@
+import bytes { Bytes }
+import codec
 import json { Json }
 import random
 
@@ -88,7 +90,7 @@ test "a thousand displaced wins are all paid" {
   expect paid == earned
 }
 
-data Player is Json { counter: Counter }
+data Player is Json, Bytes { counter: Counter }
 
 test "what's owed survives being saved" {
   tiers = gold_and_silver()
@@ -97,6 +99,31 @@ test "what's owed survives being saved" {
 
   var loaded = json.decode<Player>(json.encode(player))
   expect tiers.draw_with(edit loaded.counter, [worst_roll, worst_roll]) == 1
+}
+
+// Both fields have a default, so after a rename, old saves would load with nothing owed.
+test "counters that were saved by this version still load" {
+  player = Player {
+    counter: Counter { tiers: [Tally { misses: 4 }, Tally { misses: 1, owed: 3 }] },
+  }
+
+  saved_json = `{"counter":{"tiers":[{"misses":4,"owed":0},{"misses":1,"owed":3}]}}`
+  saved_bytes = codec.from_hex("818f4281ae61a2022248b3fc04000103") else panic("it's hex")
+  expect json.try_decode<Player>(saved_json) == player
+  expect bytes.try_decode<Player>(saved_bytes) == player
+}
+
+test "a guarantee that was displaced outlives its limit" {
+  var counter = Counter { tiers: [Tally { misses: 5 }, Tally { misses: 2 }] }
+  expect gold_and_silver().draw_with(edit counter, [worst_roll, worst_roll]) == 0
+  expect flat_tiers([0.01, 0.02]).draw_with(edit counter, [worst_roll, worst_roll]) == 1
+}
+
+test "tallies that are past their lowered limits are paid at once, rarest first" {
+  var counter = Counter { tiers: [Tally { misses: 80 }, Tally { misses: Size.largest() }] }
+  expect gold_and_silver().draw_with(edit counter, [worst_roll, worst_roll]) == 0
+  expect gold_and_silver().draw_with(edit counter, [worst_roll, worst_roll]) == 1
+  expect counter.tiers == [Tally { misses: 1 }, Tally { misses: 1 }]
 }
 
 test "crowded tiers are each paid at their promised rate" {
