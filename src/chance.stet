@@ -15,6 +15,8 @@ pub const rate_tolerance = 1e-6
 // A uniformly random number. A draw wins if its roll is below its chance.
 pub type Roll = F64 where 0.0 <= it < 1.0
 
+pub type Probability = F64 where 0.0 <= it <= 1.0
+
 // What a target rate runs into.
 pub type Obstacle =
   // The drought limit alone would pay more often.
@@ -54,11 +56,12 @@ pub type Chance {
   // The long-run rate that was asked for.
   pub readonly target: F64,
   // The chance of the first draw after a win.
-  pub readonly start: F64,
+  pub readonly start: Probability,
   pub readonly shape: Shape,
   // The most misses in a row that are allowed.
   pub readonly limit: Size?,
 }
+  claim shapes.is_sound(@shape)
 
 // Solves for the starting chance that wins this share of all draws in the long run.
 pub fn Chance.new(rate: F64, shape: Shape = :linear, limit: Size? = none) -> Chance
@@ -106,9 +109,26 @@ fn Chance.solve_start(self) -> F64 {
 
 // The chance of winning the next draw, after this many misses in a row.
 pub fn Chance.after(self, misses: Size) -> F64 {
+  // The chance is just what the shape says, until the limit makes it certain.
+  claim result
+    == if @is_guaranteed(misses) or misses == Size.largest() {
+      1.0
+    } else {
+      shapes.chance_after(@shape, @start, misses)
+    }
+
   // With no limit, the end of the counter's range serves as one, so that it can't overflow.
   if misses >= (@limit else Size.largest()) { return 1.0 }
   shapes.chance_after(@shape, @start, misses)
+}
+
+// A miss never makes the odds worse.
+pub proof fn odds_never_fall(chance: Chance, fewer: Size, more: Size) {
+  require fewer <= more, shapes.powers_rise(chance.shape, fewer, more)
+
+  claim chance.start <= chance.after(fewer) <= chance.after(more) <= 1.0
+
+  shapes.never_falls(chance.shape, chance.start, fewer, more)
 }
 
 // Runs one draw, and returns whether it won. `misses` is all that has to be kept for a participant,

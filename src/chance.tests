@@ -108,6 +108,25 @@ test "any rate is kept, or refused for the nearest one that is" (
   if target > 1e-4 { expect (plain_rate(chance) / target).is_near(1.0, 1e-6) }
 }
 
+test "the odds that draws use never fall, however long the drought" {
+  shape: Shape = each(
+    :flat,
+    :linear,
+    :ramp(after: 72, step: 1e-17),
+    :geometric(1.0 + F64.epsilon()),
+    :geometric(1.5),
+    :multiples([1.0, 2.0, 5.0]),
+  )
+
+  chance = Chance.new(0.01, shape, each(none, 3_000_000_000))
+  var before = chance.start, misses = 0
+  while misses <= Size.largest() {
+    expect before <= chance.after(misses) <= 1.0
+    before = chance.after(misses)
+    misses += 1 + misses / 100
+  }
+}
+
 const worst_roll = 1.0 - F64.epsilon() / 2.0
 
 test "the unluckiest participant wins right after the limit, every time" {

@@ -27,6 +27,8 @@ pub BadShape is Shown {
 }
 
 pub fn check(shape: Shape) fails BadShape {
+  claim succeeds == is_sound(shape)
+
   match shape {
     :flat | :linear => {}
     :ramp(_, step) => if not (0.0 <= step <= 1.0) { fail :step }
@@ -34,6 +36,19 @@ pub fn check(shape: Shape) fails BadShape {
     :multiples(multiples) => for index, multiple in multiples {
       before = if index == 0 { 1.0 } else { multiples[index - 1] }
       if not is_finite_from(before, multiple) { fail :multiple(index) }
+    }
+  }
+}
+
+// The shapes that never fall.
+pub spec fn is_sound(shape: Shape) -> Bool {
+  match shape {
+    :flat | :linear => true
+    :ramp(_, step) => 0.0 <= step <= 1.0
+    :geometric(factor) => 1.0 <= factor <= F64.max_value()
+    :multiples(multiples) => every index, multiple in multiples {
+      1.0 <= multiple <= F64.max_value()
+        and every earlier in 0..index { multiples[earlier] <= multiple }
     }
   }
 }
@@ -61,4 +76,57 @@ pub fn chance_after(shape: Shape, start: F64, misses: Size) -> F64 {
 // The number of misses from which the chance follows a formula, and not a list that can jump.
 pub fn smooth_from(shape: Shape) -> Size {
   if shape is :multiples(multiples) { multiples.size } else { 0 }
+}
+
+// The prover can't follow `pow`, so it's given this fact about a geometric shape, which is tested.
+pub spec fn powers_rise(shape: Shape, fewer: Size, more: Size) -> Bool {
+  if shape is :geometric(factor) { 1.0 <= factor.pow(F64(fewer)) <= factor.pow(F64(more)) }
+}
+
+pub proof fn never_falls(shape: Shape, start: F64, fewer: Size, more: Size) {
+  require is_sound(shape), 0.0 <= start <= 1.0, fewer <= more, powers_rise(shape, fewer, more)
+
+  claim start <= chance_after(shape, start, fewer) <= chance_after(shape, start, more) <= 1.0
+
+  match shape {
+    :flat => {}
+    :linear => {
+      floats_keep_order(fewer + 1, more + 1)
+      scaling_keeps_order(start, F64(fewer + 1), F64(more + 1))
+    }
+    :ramp(after, step) => steps_keep_order(start, step, max(fewer - after, 0), max(more - after, 0))
+    :geometric(factor) => if start > 0.0 {
+      scaling_keeps_order(start, factor.pow(F64(fewer)), factor.pow(F64(more)))
+    }
+    :multiples(multiples) => {
+      (early, late) = (min(fewer, multiples.size), min(more, multiples.size))
+      if late > 0 {
+        scaling_keeps_order(
+          start,
+          if early == 0 { 1.0 } else { multiples[early - 1] },
+          multiples[late - 1],
+        )
+      }
+    }
+  }
+}
+
+proof fn scaling_keeps_order(start: F64, low: F64, high: F64) {
+  require 0.0 <= start <= 1.0, 1.0 <= low <= high, start > 0.0 or high <= F64.max_value()
+
+  claim start <= start * low <= start * high
+}
+
+proof fn steps_keep_order(start: F64, step: F64, low: Size, high: Size) {
+  require 0.0 <= start <= 1.0, 0.0 <= step <= 1.0, low <= high
+
+  claim start <= start + step * F64(low) <= start + step * F64(high)
+
+  floats_keep_order(low, high)
+}
+
+proof fn floats_keep_order(low: Int, high: Int) {
+  require 0 <= low <= high <= 1 << 60
+
+  claim F64(min(low, 1)) <= F64(low) <= F64(high) <= 2e18
 }

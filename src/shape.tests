@@ -39,3 +39,19 @@ test "a higher start never makes the odds worse" (shape: Shape, a: Start, b: Sta
   check(shape) catch _ { return }
   expect chance_after(shape, min(a, b), misses) <= chance_after(shape, max(a, b), misses)
 }
+
+type Factor = F64 where 1.0 <= it <= F64.max_value()
+
+// This is what the proof that odds never fall takes as given.
+test "a higher power of a factor is no smaller" (factor: Factor, a: Size, b: Size) {
+  expect 1.0 <= factor.pow(F64(min(a, b))) <= factor.pow(F64(max(a, b)))
+}
+
+test "nor is the next power, even of a factor so near 1 that rounding could swap them" {
+  factor = 1.0 + F64(each(0, 1, 2, 3, 1000)) * F64.epsilon()
+  for bit in 0..=56 {
+    for misses in (1 << bit) - 1..(1 << bit) + 200 {
+      expect 1.0 <= factor.pow(F64(misses)) <= factor.pow(F64(misses + 1))
+    }
+  }
+}
