@@ -66,34 +66,92 @@ pub type Chance {
 // Solves for the starting chance that wins this share of all draws in the long run.
 pub fn Chance.new(rate: F64, shape: Shape = :linear, limit: Size? = none) -> Chance
     fails UnworkableRate | NotARate | BadShape {
-  claim if succeeds { result.target == rate and result.limit == limit }
+  claim if succeeds {
+    result.target == rate and identical(result.shape, shape) and result.limit == limit
+  }
 
-  // The limit alone wins once in every limit + 1 draws, so no lower rate is ever promised.
+  // This holds because it's checked below, and is here so that the check can't be loosened.
+  claim if succeeds { result.rate().is_near(rate, rate * 1e-6) }
+
+  // A workable rate is accepted, and any other call gets the refusal that fits it.
+  claim if is_workable(rate, shape, limit) {
+    succeeds
+  } else if not shapes.is_sound(shape) {
+    fails BadShape(_)
+  } else if rate.is_nan() {
+    fails NotARate {}
+  } else if rate > 1.0 {
+    fails UnworkableRate { obstacle: :above_one, .. }
+  } else {
+    fails UnworkableRate(refusal) and refusal == lowest_workable_rate(shape, limit)
+  }
+
+  // The rate that's offered is workable, and no workable rate is nearer.
+  claim if fails UnworkableRate { nearest, .. } {
+    is_workable(nearest, shape, limit) and every other: F64 {
+      if is_workable(other, shape, limit) { rate < nearest <= other or other <= nearest < rate }
+    }
+  }
+
+  // The limit alone wins once in every limit + 1 draws, so no lower rate is promised or offered.
   claim if limit is some(misses) and rate < 1.0 / F64(misses + 1) { fails }
+  claim if limit is some(misses) and fails UnworkableRate(refusal) {
+    1.0 / F64(misses + 1) <= refusal.nearest <= 1.0
+  }
 
   shapes.check(shape)
   if rate.is_nan() { fail NotARate {} }
+
+  floor = lowest_workable_rate(shape, limit)
+  if rate < floor.nearest { fail floor }
   if rate > 1.0 { fail UnworkableRate { nearest: 1.0, obstacle: :above_one } }
 
   var chance = Chance { target: rate, start: 0.0, shape, limit }
-  (floor, obstacle) = chance.lowest_workable_rate()
-  if rate < floor { fail UnworkableRate { nearest: floor, obstacle } }
-
   chance.start = chance.solve_start()
   if not chance.rate().is_near(rate, rate * rate_tolerance) { panic("calibration missed its rate") }
   chance
 }
 
+spec fn is_workable(rate: F64, shape: Shape, limit: Size?) -> Bool {
+  shapes.is_sound(shape) and lowest_workable_rate(shape, limit).nearest <= rate <= 1.0
+}
+
 fn Chance.rate_from(self, start: F64) -> F64 { Chance { ..self, start }.rate() }
 
-fn Chance.lowest_workable_rate(self) -> (F64, Obstacle) {
-  by_limit = if @limit is some(misses) { 1.0 / F64(misses + 1) } else { 0.0 }
+// The refusal that any lower rate gets.
+fn lowest_workable_rate(shape: Shape, limit: Size?) -> UnworkableRate {
+  proved require shapes.is_sound(shape)
 
-  // This start isn't 0, because a geometric shape grows from any start but that one.
-  by_shape = @rate_from(F64.smallest_normal())
+  // It's the highest of three floors, and names the one that it is.
+  spec of_limit = if limit is some(misses) { 1.0 / F64(misses + 1) } else { 0.0 }
+  claim 1e-9 <= result.nearest <= 1.0
+  claim of_limit <= result.nearest and rate_of_climb(shape, limit) <= result.nearest
+  claim match result.obstacle {
+    :limit => result.nearest == of_limit
+    :shape => result.nearest == rate_of_climb(shape, limit) and result.nearest > of_limit
+    :too_rare => result.nearest == 1e-9
+    :above_one => false
+  }
 
-  if by_shape > max(by_limit, lowest_rate) { return (by_shape, :shape) }
-  if by_limit >= lowest_rate { (by_limit, :limit) } else { (lowest_rate, :too_rare) }
+  by_limit = if limit is some(misses) { 1.0 / F64(misses + 1) } else { 0.0 }
+  by_shape = rate_of_climb(shape, limit)
+  if by_shape > max(by_limit, lowest_rate) {
+    return UnworkableRate { nearest: by_shape, obstacle: :shape }
+  }
+
+  if by_limit >= lowest_rate {
+    return UnworkableRate { nearest: by_limit, obstacle: :limit }
+  }
+
+  UnworkableRate { nearest: lowest_rate, obstacle: :too_rare }
+}
+
+// What the climb and the limit pay from next to no start. That start isn't 0, because a geometric
+// shape grows from any start but that one.
+fn rate_of_climb(shape: Shape, limit: Size?) -> Probability {
+  proved require shapes.is_sound(shape)
+
+  Chance { target: 0.0, start: F64.smallest_normal(), shape, limit }.rate()
 }
 
 // Finds the lowest start that reaches the target. Positive floats are in the same order as their

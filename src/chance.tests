@@ -1,4 +1,4 @@
-import random
+import random { Rng }
 
 // The long-run rate, multiplied out one draw at a time.
 fn plain_rate(chance: Chance) -> F64 {
@@ -49,6 +49,17 @@ test "a rate below what the limit pays is refused" {
 test "at exactly the rate that the limit pays, only the limit wins" {
   limit = each(1, 2, 6, 9, 48, 89)
   expect Chance.new(1.0 / F64(limit + 1), :linear, limit).start == 0.0
+}
+
+test "any limit offers just its own rate, unless that's too rare" (limit: Size) {
+  by_limit = 1.0 / F64(limit + 1)
+  refused = refusal(by_limit.nextafter(0.0), each(:flat, :linear, :multiples([2.0, 9.0])), limit)
+  expect refused
+    == if limit < 1_000_000_000 {
+      UnworkableRate { nearest: by_limit, obstacle: :limit }
+    } else {
+      UnworkableRate { nearest: 1e-9, obstacle: :too_rare }
+    }
 }
 
 test "a rate below what the shape pays is refused" {
@@ -106,6 +117,56 @@ test "any rate is kept, or refused for the nearest one that is" (
 
   chance = Chance.new(target, shape, limit)
   if target > 1e-4 { expect (plain_rate(chance) / target).is_near(1.0, 1e-6) }
+}
+
+// Generated floats are seldom a workable rate or a usable shape, so this makes them from a seed.
+fn plausible_shape(edit rng: Rng) -> Shape {
+  match rng.below(5) {
+    0 => :flat
+    1 => :linear
+    2 => :ramp(after: rng.below(200), step: down_to(1e-9, edit rng))
+    3 => :geometric(1.0 + 9.0 * down_to(1e-4, edit rng))
+    else => :multiples(
+      List.filled_by(rng.below(20), _ => 1.0 / down_to(1e-3, edit rng)).sorted_by(it => it)
+    )
+  }
+}
+
+// A number from `least` to 1, with each order of magnitude as likely as the next.
+fn down_to(least: F64, edit rng: Rng) -> F64 { least.pow(rng.float()) }
+
+test "a plausible chance has the rate and waits that it reports, or couldn't have been kept" (
+  seed: u64,
+) {
+  var rng = random.new(seed)
+  shape = plausible_shape(edit rng)
+  limit: Size? = if rng.chance(0.5) { some(rng.below(300)) } else { none }
+  var target = down_to(0.002, edit rng)
+  if refusal(target, shape, limit) is some(refused) {
+    least = plain_rate(Chance { target, start: F64.smallest_normal(), shape, limit })
+    expect target < least and (refused.nearest / least).is_near(1.0, 1e-6)
+    target = refused.nearest
+  }
+
+  chance = Chance.new(target, shape, limit)
+  expect (plain_rate(chance) / target).is_near(1.0, 1e-6)
+
+  reported = chance.waits()
+  share = down_to(1e-3, edit rng) * 0.999
+  draws = reported.quantile(share)
+  expect reported.chance_within(draws - 1) < share <= reported.chance_within(draws)
+
+  var still_missing = 1.0
+  for wait in 1..=400 {
+    still_missing *= 1.0 - chance.after(wait - 1)
+    expect reported.chance_within(wait).is_near(1.0 - still_missing, 1e-6)
+  }
+
+  if reported.longest is some(longest) {
+    expect chance.after(longest - 1) == 1.0 and (longest == 1 or chance.after(longest - 2) < 1.0)
+  } else {
+    expect limit is none and chance.after(Size.largest() - 1) < 1.0
+  }
 }
 
 test "the odds that draws use never fall, however long the drought" {
