@@ -10,6 +10,19 @@ import ./report { TierReport }
 
 // A tier is known by its position, and 0 is the rarest.
 pub type Tiers { pub readonly chances: List<Chance> }
+  claim not @chances.is_empty() and is_rarest_first(@chances) and leaves_room(@chances)
+
+spec fn is_rarest_first(chances: [Chance]) -> Bool {
+  every tier in 1..chances.size { not (chances[tier].target < chances[tier - 1].target) }
+}
+
+// Whether the rates leave one draw in a million to miss. A single tier is never owed, so it
+// needn't.
+spec fn leaves_room(chances: [Chance]) -> Bool {
+  chances.size == 1 or not (total_rate(chances) > 1.0 - 1e-6)
+}
+
+fn total_rate(chances: [Chance]) -> F64 { chances.sum(chance => chance.target) }
 
 // All that has to be kept for a participant: a tally for each tier, rarest first.
 pub data Counter { tiers: List<Tally> }
@@ -50,8 +63,16 @@ pub WrongCounter is Shown {
 // Takes the tiers rarest first. Of two with the same rate, the earlier counts as the rarer.
 pub fn Tiers.new(chances: [Chance]) -> Tiers fails BadTiers {
   claim if succeeds { identical(result.chances, chances) }
-  claim if succeeds {
-    every tier in 1..chances.size { not (chances[tier].target < chances[tier - 1].target) }
+  claim if chances.is_empty() {
+    fails :empty
+  } else if not is_rarest_first(chances) {
+    fails :out_of_order(tier)
+      and 1 <= tier < chances.size
+      and chances[tier].target < chances[tier - 1].target
+  } else if not leaves_room(chances) {
+    fails :overfull(total) and total == total_rate(chances)
+  } else {
+    succeeds
   }
 
   if chances.is_empty() { fail :empty }
@@ -60,7 +81,7 @@ pub fn Tiers.new(chances: [Chance]) -> Tiers fails BadTiers {
   }
 
   // The margin also catches rates such as 0.1, 0.3 and 0.6, whose sum can round to just below 1.
-  total = chances.sum(chance => chance.target)
+  total = total_rate(chances)
   if chances.size > 1 and total > 1.0 - rate_tolerance { fail :overfull(total) }
 
   Tiers { chances }

@@ -50,11 +50,22 @@ test "ties, a nearly full table and one certain tier are accepted" {
   expect flat_tiers([1.0]) succeeds
 }
 
+test "tiers must leave one draw in a million to miss" {
+  rarer = each<List<F64>>([0.4], [0.1, 0.3], [0.1, 0.1, 0.1, 0.1])
+  expect flat_tiers(rarer + [0.6 - 1.001e-6]) succeeds
+  expect flat_tiers(rarer + [0.6 - 0.999e-6]) fails :overfull(total)
+    and total.is_near(1.0 - 0.999e-6, 1e-12)
+}
+
 test "a counter for another number of tiers is refused, and left as it was" {
   size = each(0, 1, 3)
   before = Counter { tiers: List.filled(size, Tally { misses: 1, owed: 1 }) }
   var counter = copy before, rng = random.new(1)
-  expect gold_and_silver().draw(edit counter, edit rng) fails WrongCounter { expected_tiers: 2, .. }
+  expect gold_and_silver().draw(edit counter, edit rng) fails WrongCounter {
+    expected_tiers: 2,
+    found_tiers,
+  } and found_tiers == size
+
   expect counter == before
 }
 
