@@ -1,4 +1,4 @@
-import ./chance { Chance }
+import ./chance { Chance, Roll }
 import ./tiers { Tiers }
 
 test "the rarest tier's waits are calculated, and are the same as alone" {
@@ -56,4 +56,91 @@ test "real draws have the waits and the late shares that are reported" {
     share = F64(seen.count(wait => wait <= draws)) / F64(seen.size)
     expect reported.waits.chance_within(draws).is_near(share, 0.006)
   }
+}
+
+// An exact model of a huge crowd of participants, as the share of them that has each counter. It
+// uses the real draws, with every combination of luck, and none of the report's code.
+type Crowd = Map<Counter, F64>
+
+// The crowd after one more draw each, split by whether that paid the tier in question.
+data Outcome { paid: Crowd = Map(), unpaid: Crowd = Map(), late: F64 = 0.0 }
+
+fn size_of(crowd: Crowd) -> F64 { crowd.values().sum() }
+
+fn draw_each(tiers: Tiers, tier: Size, crowd: Crowd) -> Outcome {
+  var outcome = Outcome {}
+  for before, share_before in crowd {
+    for lucky_bits in 0..1 << tiers.chances.size {
+      var share = share_before, rolls = List<Roll>()
+      for roller, chance in tiers.chances {
+        odds = chance.after(before.tiers[roller].misses)
+        is_lucky = ((lucky_bits >> roller) & 1) == 1
+        share *= if is_lucky { odds } else { 1.0 - odds }
+        rolls.push(if is_lucky { 0.0 } else { 1.0 - F64.epsilon() / 2.0 })
+      }
+
+      // There's no end to what can be owed, so the least likely counters are dropped.
+      if share < 1e-13 { continue }
+
+      var counter = copy before
+      if tiers.draw_with(edit counter, rolls) == tier {
+        outcome.paid.get_or_insert(counter, 0.0) += share
+        if before.tiers[tier].owed > 0 { outcome.late += share }
+      } else {
+        outcome.unpaid.get_or_insert(counter, 0.0) += share
+      }
+    }
+  }
+
+  outcome
+}
+
+// A draw by a crowd that has played for long enough to have forgotten how it began.
+fn settled_draw(tiers: Tiers, tier: Size) -> Outcome {
+  var crowd = Map.of_pairs([(tiers.new_counter(), 1.0)])
+  loop {
+    outcome = draw_each(tiers, tier, crowd)
+    var next = copy outcome.unpaid
+    for counter, share in outcome.paid { next.get_or_insert(counter, 0.0) += share }
+
+    moved = next.map((counter, share) => (share - (crowd.get(counter) else 0.0)).abs()).sum()
+    if moved < 1e-8 { return outcome }
+    crowd = next
+  }
+}
+
+test "a report takes a million samples, and its shares are within 0.002 of an exact model's" {
+  set_time_limit(120s)
+
+  rates = [0.18, 0.22, 0.3]
+  tiers = Tiers.new([
+    Chance.new(rates[0], :flat, limit: 7),
+    Chance.new(rates[1], :linear, limit: 5),
+    Chance.new(rates[2], :geometric(1.5), limit: 3),
+  ])
+
+  for tier, reported in tiers.report() {
+    expect reported.waits.samples == if tier == 0 { none } else { some(1_000_000) }
+
+    // Despite the collisions, the tier is paid at its promised rate, to one part in a million.
+    settled = settled_draw(tiers, tier)
+    rate = size_of(settled.paid)
+    expect (rate / rates[tier]).is_near(1.0, 1e-6) and (reported.rate / rate).is_near(1.0, 1e-6)
+    expect (reported.waits.mean * rate).is_near(1.0, 1e-6)
+
+    tolerance = if tier == 0 { 1e-6 } else { 0.002 }
+    expect reported.late_share.is_near(settled.late / rate, tolerance)
+
+    // Follow those who were just paid until they're paid again.
+    var waiting = copy settled.paid
+    for draws in 1..=20 {
+      waiting = draw_each(tiers, tier, waiting).unpaid
+      expect reported.waits.chance_within(draws).is_near(1.0 - size_of(waiting) / rate, tolerance)
+    }
+  }
+}
+
+test "the same tiers always get the same report" {
+  tiers = Tiers.new([Chance.new(0.2), Chance.new(0.3)])
+  expect tiers.report(1000) == tiers.report(1000)
 }
