@@ -85,6 +85,16 @@ test "a refusal says what to do" {
   expect "{refusal(0.05, :linear, limit: 9) else panic("it's refused")}"
     == "the drought limit alone pays more often than the target rate; "
       + "the nearest workable rate is 0.1"
+
+  expect "{UnworkableRate { nearest: 0.4, obstacle: :shape }}"
+    == "the shape's climb alone pays more often than the target rate; "
+      + "the nearest workable rate is 0.4"
+
+  expect "{UnworkableRate { nearest: 1e-9, obstacle: :too_rare }}"
+    == "the target rate is too small to draw accurately; the nearest workable rate is 1e-9"
+  expect "{UnworkableRate { nearest: 1.0, obstacle: :above_one }}"
+    == "the target rate is above 1; the nearest workable rate is 1"
+  expect "{NotARate {}}" == "the target rate isn't a number"
 }
 
 test "every shape keeps its rate, with a limit and without" {

@@ -29,6 +29,16 @@ pub BadShape is Shown {
 pub fn check(shape: Shape) fails BadShape {
   claim succeeds == is_sound(shape)
 
+  // A refusal names the part that's wrong.
+  claim if fails :step { shape is :ramp(_, _) }
+  claim if fails :factor { shape is :geometric(_) }
+  claim if fails :multiple(index) {
+    shape is :multiples(multiples)
+      and index < multiples.size
+      and not (1.0 <= multiples[index] <= F64.max_value()
+        and (index == 0 or multiples[index - 1] <= multiples[index]))
+  }
+
   match shape {
     :flat | :linear => {}
     :ramp(_, step) => if not (0.0 <= step <= 1.0) { fail :step }
@@ -58,6 +68,11 @@ fn is_finite_from(least: F64, number: F64) -> Bool { number.is_finite() and numb
 // The chance of a win after this many misses in a row. For a shape that passes `check`, it never
 // falls as `start` or `misses` grows, which calibration relies on.
 pub fn chance_after(shape: Shape, start: F64, misses: Size) -> F64 {
+  claim if is_sound(shape) and 0.0 <= start <= 1.0 {
+    promised = promised_chance(shape, start, misses)
+    result == if promised < 1.0 { promised } else { 1.0 }
+  }
+
   chance = match shape {
     :flat => start
     :linear => start * F64(misses + 1)
@@ -71,6 +86,18 @@ pub fn chance_after(shape: Shape, start: F64, misses: Size) -> F64 {
   }
 
   if chance < 1.0 { chance } else { 1.0 }
+}
+
+// The table of shapes in README.md, before it's capped at 1.
+spec fn promised_chance(shape: Shape, start: F64, misses: Size) -> F64 {
+  match shape {
+    :linear => start * F64(misses + 1)
+    :ramp(after, step) if misses > after => start + step * F64(misses - after)
+    :geometric(factor) if start > 0.0 => start * factor.pow(F64(misses))
+    :multiples(multiples) if 1 <= misses <= multiples.size => start * multiples[misses - 1]
+    :multiples(multiples) if 1 <= multiples.size < misses => start * multiples[multiples.size - 1]
+    else => start
+  }
 }
 
 // The number of misses from which the chance follows a formula, and not a list that can jump.

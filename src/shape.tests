@@ -55,3 +55,10 @@ test "nor is the next power, even of a factor so near 1 that rounding could swap
     }
   }
 }
+
+test "a refusal says what's wrong" {
+  expect "{BadShape.step}" == "a ramp's step must be from 0 to 1"
+  expect "{BadShape.factor}" == "a geometric shape's factor must be finite, and at least 1"
+  expect "{BadShape.multiple(3)}"
+    == "multiple 3 must be finite, at least 1, and at least the one before"
+}
