@@ -192,10 +192,17 @@ pub proof fn odds_never_fall(chance: Chance, fewer: Size, more: Size) {
 // Runs one draw, and returns whether it won. `misses` is all that has to be kept for a participant,
 // and starts at 0.
 pub fn Chance.draw(self, edit misses: Size, edit rng: Rng) -> Bool {
+  claim result == (next_roll(old rng) < @after(old misses))
   claim if @is_guaranteed(old misses) { result }
   claim misses == if result { 0 } else { old misses + 1 }
 
   @draw_with(edit misses, rng.float())
+}
+
+// The roll that `draw` would take from this generator. It's here for claims to name it.
+fn next_roll(rng: Rng) -> F64 {
+  var ahead = copy rng
+  ahead.float()
 }
 
 // The same as `draw`, with a roll from a source of your own.

@@ -219,6 +219,16 @@ test "a counter that's past the limit, as after the limit was lowered, wins at o
   expect Chance.new(0.2, :flat, limit).draw_with(edit misses, worst_roll) and misses == 0
 }
 
+test "a draw from a generator uses up one float, as its roll" (seed: u64) {
+  chance = Chance.new(0.3, :flat, limit: 3)
+  var rng = random.new(seed), misses: Size = 0
+  var twin_rng = random.new(seed), twin_misses: Size = 0
+  for _ in 0..30 {
+    expect chance.draw(edit misses, edit rng)
+      == chance.draw_with(edit twin_misses, twin_rng.float())
+  }
+}
+
 test "real draws have the rate and the waits that are reported" {
   shape: Shape = each(:flat, :linear, :ramp(after: 6, step: 0.1), :geometric(1.5))
   chance = Chance.new(0.2, shape, limit: 11)

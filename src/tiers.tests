@@ -85,6 +85,12 @@ test "a draw from a generator gives each tier the next roll, whatever is owed" (
   }
 }
 
+test "each tier's roll is a whole float of its own" (seed: u64, tiers: u8) {
+  var rng = random.new(seed), twin = random.new(seed)
+  for roll in roll_each(tiers, edit rng) { expect roll == twin.float() }
+  expect rng.next() == twin.next()
+}
+
 test "a thousand displaced wins are all paid" {
   tiers = gold_and_silver()
   var counter = tiers.new_counter(), rng = random.new(1)
