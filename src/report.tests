@@ -24,6 +24,24 @@ test "flat tiers make a queue whose late share is known" {
   expect tiers.report(200_000)[1].late_share.is_near(1.0 - 0.8 * (1.0 - 0.06 / 0.56), 0.005)
 }
 
+test "so is that of a queue so crowded that dozens of wins are often owed" {
+  // A long queue changes slowly, so its samples are alike, and the estimate is rougher.
+  tiers = Tiers.new([Chance.new(0.45, :flat), Chance.new(0.53, :flat)])
+  nothing_owed = 1.0 - (0.45 * 0.53) / (0.55 * 0.47)
+  expect tiers.report()[1].late_share.is_near(1.0 - 0.55 * nothing_owed, 0.004)
+}
+
+test "every rarer tier delays the last one, however many there are" {
+  // They all earn on every 10th draw, so the last is always paid late, and is the 8th in line.
+  clockwork = Chance.new(0.1, :flat, limit: 9)
+  for tier, reported in Tiers.new(List.filled(8, clockwork)).report(100) {
+    expect reported.late_share == if tier == 0 { 0.0 } else { 1.0 }
+
+    // Only the first of the 100 waits shows the place in line. All the others are 10.
+    expect reported.waits.quantile(0.5) == 10 and reported.waits.quantile(0.995) == 10 + tier
+  }
+}
+
 test "tiers that are won once in a billion draws can be reported on" {
   tiers = Tiers.new([Chance.new(1e-9, :flat), Chance.new(2e-9, :flat)])
   median = tiers.report(50_000)[1].waits.quantile(0.5)

@@ -18,6 +18,10 @@ test "a win that only ever comes by the limit" {
   expect waits.quantile(each(0.001, 0.999)) == 10
 }
 
+test "the longest wait is one more than the limit, however far off that is" (limit: Size) {
+  expect level(0.5, limit).longest == if limit < Size.largest() { some(limit + 1) } else { none }
+}
+
 test "a win on every draw" {
   waits = level(0.0, 0)
   expect waits.mean == 1.0 and waits.longest == 1 and waits.quantile(0.5) == 1
@@ -51,6 +55,20 @@ test "waits from a sample" {
   expect [1, 2, 4, 5, 8, 9].map(draws => waits.chance_within(draws))
     == [0.0, 0.5, 0.5, 0.75, 0.75, 1.0]
   expect [0.1, 0.5, 0.51, 0.99].map(share => waits.quantile(share)) == [2, 2, 5, 9]
+}
+
+type Wait = Int where 1 <= it <= 1_000_000_000_000
+
+test "waits from any sample have that sample's shares" (sample: List<Wait>) {
+  if sample.is_empty() { return }
+
+  waits = of_sample(sample.map(wait => Int(wait)), 1.0)
+  for wait in sample {
+    for draws in wait - 1..=wait + 1 {
+      share = F64(sample.count(other => other <= draws)) / F64(sample.size)
+      expect waits.chance_within(draws).is_near(share, 1e-12)
+    }
+  }
 }
 
 type Share = F64 where 0.0 < it < 1.0
