@@ -8,8 +8,6 @@ import ./src/shape
 import ./src/tiers
 import ./src/waits
 
-pub type Probability = chance.Probability
-
 pub type Chance = chance.Chance
 pub type Roll = chance.Roll
 pub type Shape = shape.Shape

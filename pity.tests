@@ -15,3 +15,9 @@ test "the README's tiers" {
   expect loot.report().map(tier => (tier.rate.to_fixed(3), tier.waits.quantile(0.99)))
     == [("0.016", 83), ("0.130", 10)]
 }
+
+test "a starting chance is a plain float to callers" {
+  var percents = [Chance.new(0.5, :flat)].map(chance => chance.start)
+  percents[0] *= 100.0
+  expect percents[0].is_near(50.0, 1e-9)
+}

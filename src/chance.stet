@@ -15,7 +15,7 @@ pub const rate_tolerance = 1e-6
 // A uniformly random number. A draw wins if its roll is below its chance.
 pub type Roll = F64 where 0.0 <= it < 1.0
 
-pub type Probability = F64 where 0.0 <= it <= 1.0
+type Rate = F64 where 0.0 <= it <= 1.0
 
 // What a target rate runs into.
 pub type Obstacle =
@@ -56,11 +56,11 @@ pub type Chance {
   // The long-run rate that was asked for.
   pub readonly target: F64,
   // The chance of the first draw after a win.
-  pub readonly start: Probability,
+  pub readonly start: F64,
   pub readonly shape: Shape,
   // The most misses in a row that are allowed.
   pub readonly limit: Size?,
-}
+} where 0.0 <= start <= 1.0
   claim shapes.is_sound(@shape)
 
 // Solves for the starting chance that wins this share of all draws in the long run.
@@ -148,7 +148,7 @@ fn lowest_workable_rate(shape: Shape, limit: Size?) -> UnworkableRate {
 
 // What the climb and the limit pay from next to no start. That start isn't 0, because a geometric
 // shape grows from any start but that one.
-fn rate_of_climb(shape: Shape, limit: Size?) -> Probability {
+fn rate_of_climb(shape: Shape, limit: Size?) -> Rate {
   proved require shapes.is_sound(shape)
 
   Chance { target: 0.0, start: F64.smallest_normal(), shape, limit }.rate()
