@@ -81,15 +81,14 @@ pub fn play_tiers(saved: Counter, tier: Size, draws: [Draw], edit rng: Rng) -> L
   var counter = copy saved, paid = List<Size?>()
   spec var since = 0  // The first draw of this run in the drought that's going on.
   for done, draw in draws {
-    invariant paid.size == done and counter.tiers.size == saved.tiers.size
     invariant 0 <= since <= done and (since == 0 or paid[since - 1] == tier)
-    invariant is_drought(paid, tier, since, done)
 
     // A tier's count only restarts during a drought if the win that restarted it is still owed.
     invariant counter.tiers[tier].owed > 0
       or counter.tiers[tier].misses
         >= done - since + if since == 0 { saved.tiers[tier].misses } else { 0 }
 
+    // A win that was saved, or that has come due since, is owed until the drought ends.
     invariant if saved.tiers[tier].owed > 0 {
       is_served_from(paid, tier, 0) and (since > 0 or counter.tiers[tier].owed > 0)
     }

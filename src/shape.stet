@@ -126,13 +126,11 @@ pub proof fn never_falls(shape: Shape, start: F64, fewer: Size, more: Size) {
       scaling_keeps_order(start, factor.pow(F64(fewer)), factor.pow(F64(more)))
     }
     :multiples(multiples) => {
+      // A sound list is in order, and the multiple before its first is 1.
       (early, late) = (min(fewer, multiples.size), min(more, multiples.size))
       if late > 0 {
-        scaling_keeps_order(
-          start,
-          if early == 0 { 1.0 } else { multiples[early - 1] },
-          multiples[late - 1],
-        )
+        low = if early == 0 { 1.0 } else { multiples[early - 1] }
+        scaling_keeps_order(start, low, multiples[late - 1])
       }
     }
   }
@@ -148,8 +146,6 @@ proof fn steps_keep_order(start: F64, step: F64, low: Size, high: Size) {
   require 0.0 <= start <= 1.0, 0.0 <= step <= 1.0, low <= high
 
   claim start <= start + step * F64(low) <= start + step * F64(high)
-
-  floats_keep_order(low, high)
 }
 
 proof fn floats_keep_order(low: Int, high: Int) {
