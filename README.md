@@ -85,8 +85,10 @@ give it for a miss.
 `report()` gives each tier's `rate`, its `waits`, and the `late_share` of its wins that a rarer one
 delays. Rates, mean waits and all of the rarest tier's figures are calculated. A lower tier's other
 figures are estimated from a million simulated wins, which typically puts a share within 0.002, and
-says little about waits that are rarer than one in ten thousand. Its `longest` is none, since rarer
-wins can keep displacing it.
+says little about waits that are rarer than one in ten thousand. A crowded table needs more, as in
+`report(20_000_000)`: with a million, `late_share` can be off by 0.003 when the rates add up to 0.9,
+by 0.01 at 0.99, and by 0.05 at 0.9999. A lower tier's `longest` is none, since rarer wins can keep
+displacing it.
 
 ## In a real program
 
@@ -95,27 +97,47 @@ wins can keep displacing it.
 - `random.Rng` can be predicted from its output. If prizes are worth money, call `draw_with` in
   place of `draw`, with a roll of `F64(Random.below(1 << 53)) / F64(1 << 53)`. `Tiers.draw_with`
   takes a list with a separate roll for each tier.
-- Make each `Chance` once, and share it. That takes about 10 ms at everyday rates, and under a second
-  at the rarest. A report on three tiers takes about 0.1 s, and a draw among them about 25 ns.
+- Make each `Chance` once, and share it. That takes about 10 ms at everyday rates, and about a
+  second at the rarest. A report on three tiers takes about 0.1 s, and a draw among them 25 ns.
 
 ## What's proved
 
-For any rolls, and any number of draws from a new counter (proved.stet):
-- A single chance, or the first of several tiers, never misses more times in a row than its limit.
+For any number of draws by `draw` or `draw_with`, with any rolls, from any saved counter, and even
+if the odds are retuned between draws (proved.stet):
+- A single chance, or the first of several tiers, never misses again once it has missed as often as
+  its limit. The saved misses count, and the limit is the one in force at that draw.
 - Once a lower tier has missed as often as its limit, every draw pays it or a rarer tier, until it
-  has been paid.
-- With `draw_with`, what a tier has been paid and is still owed is exactly what it would have won
-  alone from the same rolls. `draw` just passes it rolls from your generator.
+  has been paid. The same goes for a win that was owed when the counter was saved.
+- What a tier has been paid and is still owed is exactly what it was owed at first, plus what it
+  would have won alone from the same rolls.
+- A record that holds a counter reads back the same from JSON and from bytes.
 
 For each call:
-- A draw by `draw_with` only leaves a win owed if it pays that tier or a rarer one.
-- A rate below 1 / (limit + 1) is never accepted, and nor are tiers that aren't listed rarest first.
-- A draw refuses a counter exactly when it has the wrong number of tiers, and leaves it unchanged.
+- A draw only leaves a win owed if it pays that tier or a rarer one. It refuses a counter exactly
+  when that has the wrong number of tiers, and leaves it unchanged.
+- `after` gives just what the table of shapes says, and 1 from the limit on.
+- A miss never lowers `after`. For a geometric shape, the proof takes as given that a higher power
+  of the factor is no smaller, which is only tested.
+- `Chance.new` refuses a bad shape, NaN, a rate above 1 and a rate below the floor, each with its
+  own refusal, and nothing else. The floor is the highest of 1 / (limit + 1), one in a billion, and the
+  rate that's calculated for the shape from the smallest start. `obstacle` says which.
+- The `nearest` rate that's offered is never refused, is one that the limit allows, and is nearer
+  than any other rate that's accepted.
+- `Tiers.new` refuses exactly the lists that are empty, that aren't rarest first, or that have
+  several tiers and leave less than one draw in a million to miss.
+
+The proofs are about calls that return. A draw panics if `draw_with` is given the wrong number of
+rolls, or if a damaged counter would come to owe more than 2^56 wins.
 
 **Checked on every call:** `Chance.new` panics unless the rate that it calculates for its answer is
-within one part in a million of the target.
+within one part in a million of the target, and the start and the floor are from 0 to 1.
 
-**Only tested:** everything that's worked out in floats. That is, that the calculated rates and waits
-are the ones that draws really give, that a miss never lowers the odds, that workable rates are
-accepted, and that `nearest` is the nearest of them. The tests compare with published tables, with
-sums taken one draw at a time, and with long runs of real draws.
+**Only tested:**
+- That the calculated rates and waits are the ones that draws really give. So the long-run rate is
+  only tested, and so is the floor that a shape sets. The tests compare with published tables, with
+  sums taken one draw at a time, and with long runs of real draws.
+- That calibration always passes its own check.
+- All of `report()`. It's compared with an exact model of three tiers, with queues whose answers are
+  known, and with real draws.
+- That `Tiers.draw` gives each tier a separate float from the generator.
+- That counters which this version saved still load.
