@@ -72,6 +72,14 @@ test "a rate below what the shape pays is refused" {
   expect doubling.obstacle == :shape and doubling.nearest.is_near(1.0 / 1022.0, 1e-5)
 }
 
+test "a limit's own rate is workable, even if doubling would win long before that limit" {
+  expect refusal(0.0001, :geometric(2.0), limit: 1999)
+    == UnworkableRate { nearest: 0.0005, obstacle: :limit }
+
+  chance = Chance.new(0.0005, :geometric(2.0), limit: 1999)
+  expect chance.start == 0.0 and plain_rate(chance) == 0.0005
+}
+
 test "a rate that's out of range is refused" {
   expect refusal(each(1.01, 20.0, F64.infinity()), :linear)
     == UnworkableRate { nearest: 1.0, obstacle: :above_one }
