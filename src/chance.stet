@@ -99,6 +99,16 @@ pub fn Chance.new(rate: F64, shape: Shape = :linear, limit: Size? = none) -> Cha
     1.0 / F64(misses + 1) <= refusal.nearest <= 1.0
   }
 
+  // If the shape can leave every win to the limit, the limit's own rate is accepted, and it's the
+  // one that's offered for any lower rate.
+  claim if limit is some(misses) and can_leave_wins_to(misses, shape) {
+    own = 1.0 / F64(misses + 1)
+    (if rate == own { succeeds })
+      and (if rate < own {
+        fails UnworkableRate { nearest, obstacle: :limit } and nearest == own
+      })
+  }
+
   shapes.check(shape)
   if rate.is_nan() { fail NotARate {} }
 
@@ -114,6 +124,13 @@ pub fn Chance.new(rate: F64, shape: Shape = :linear, limit: Size? = none) -> Cha
 
 spec fn is_workable(rate: F64, shape: Shape, limit: Size?) -> Bool {
   shapes.is_sound(shape) and lowest_workable_rate(shape, limit).nearest <= rate <= 1.0
+}
+
+// Whether a start of 0 has no chance at all before this limit, whose own rate isn't too rare.
+spec fn can_leave_wins_to(limit: Size, shape: Shape) -> Bool {
+  shapes.is_sound(shape)
+    and shapes.chance_after(shape, 0.0, max(limit - 1, 0)) == 0.0
+    and 1.0 / F64(limit + 1) >= 1e-9
 }
 
 fn Chance.rate_from(self, start: F64) -> F64 { Chance { ..self, start }.rate() }

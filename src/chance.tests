@@ -187,6 +187,25 @@ test "a plausible chance has the rate and waits that it reports, or couldn't hav
   }
 }
 
+// The claims take the floor that a shape sets from the code. This asks what draws really give.
+test "no start gives a rate that's nearer than the one that's offered" (seed: u64) {
+  var rng = random.new(seed)
+  shape = plausible_shape(edit rng)
+  limit: Size = rng.below(3000)
+  asked = 0.01 * down_to(0.01, edit rng)
+  refused = refusal(asked, shape, limit) else return
+
+  for start in [0.0, F64.smallest_normal(), down_to(F64.smallest_normal(), edit rng)] {
+    real = plain_rate(Chance { target: asked, start, shape, limit })
+    expect (refused.nearest - asked).abs() <= (real - asked).abs() + real * 1e-6
+  }
+
+  expect (plain_rate(Chance.new(refused.nearest, shape, limit)) / refused.nearest).is_near(
+    1.0,
+    1e-6,
+  )
+}
+
 test "the odds that draws use never fall, however long the drought" {
   shape: Shape = each(
     :flat,
