@@ -31,9 +31,9 @@
   that's already past a lowered limit earns its win on the next draw.
 - At exactly the lowest workable rate the starting chance may be 0, so that only the limit or the
   ramp ever wins.
-- A shape's lowest workable rate is the one that it gives from the smallest normal float. So a steep
-  geometric shape with a distant limit is refused a rate of 1 / (limit + 1), though a start of
-  exactly 0 would give it.
+- The floor that a shape sets is the rate that it gives from the smallest normal float. With a steep
+  geometric shape and a distant limit, that's above 1 / (limit + 1), which a start of 0 gives. Both
+  are workable, and a rate between them is offered the nearer one, or the higher if they tie.
 - A participant's first wait is like any other, so over a few draws the share that win is below the
   long-run rate.
 - The same tiers always get the same report.

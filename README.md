@@ -119,8 +119,10 @@ For each call:
 - A miss never lowers `after`. For a geometric shape, the proof takes as given that a higher power
   of the factor is no smaller, which is only tested.
 - `Chance.new` refuses a bad shape, NaN, a rate above 1 and a rate below the floor, each with its
-  own refusal, and nothing else. The floor is the highest of 1 / (limit + 1), one in a billion, and the
-  rate that's calculated for the shape from the smallest start. `obstacle` says which.
+  own refusal, and nothing else. The floor is the highest of 1 / (limit + 1), one in a billion, and
+  the rate that's calculated for the shape from the smallest start. `obstacle` says which.
+- One rate below a shape's floor is accepted: 1 / (limit + 1), if a start of 0 leaves every win to
+  the limit and that's at least one in a billion. It's then the rate that's offered for any lower one.
 - The `nearest` rate that's offered is never refused, is one that the limit allows, and is nearer
   than any other rate that's accepted.
 - `Tiers.new` refuses exactly the lists that are empty, that aren't rarest first, or that have

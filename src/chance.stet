@@ -21,7 +21,7 @@ type Rate = F64 where 0.0 <= it <= 1.0
 pub type Obstacle =
   // The drought limit alone would pay more often.
   | limit
-  // The shape climbs so fast that it would pay more often from any starting chance.
+  // The shape climbs so fast that it would pay more often from any start that it can climb from.
   | shape
   // The rate is below one in a billion.
   | too_rare
@@ -83,13 +83,21 @@ pub fn Chance.new(rate: F64, shape: Shape = :linear, limit: Size? = none) -> Cha
   } else if rate > 1.0 {
     fails UnworkableRate { obstacle: :above_one, .. }
   } else {
-    fails UnworkableRate(refusal) and refusal == lowest_workable_rate(shape, limit)
+    fails UnworkableRate { obstacle, .. }
+      and obstacle
+        == if limit is some(misses)
+            and can_leave_wins_to(misses, shape)
+            and rate < 1.0 / F64(misses + 1) {
+              :limit
+            } else {
+              floor_of(shape, limit).obstacle
+            }
   }
 
   // The rate that's offered is workable, and no workable rate is nearer.
   claim if fails UnworkableRate { nearest, .. } {
     is_workable(nearest, shape, limit) and every other: F64 {
-      if is_workable(other, shape, limit) { rate < nearest <= other or other <= nearest < rate }
+      if is_workable(other, shape, limit) { is_no_farther(nearest, other, rate) }
     }
   }
 
@@ -112,8 +120,17 @@ pub fn Chance.new(rate: F64, shape: Shape = :linear, limit: Size? = none) -> Cha
   shapes.check(shape)
   if rate.is_nan() { fail NotARate {} }
 
-  floor = lowest_workable_rate(shape, limit)
-  if rate < floor.nearest { fail floor }
+  floor = floor_of(shape, limit)
+  if rate < floor.nearest {
+    // A steep shape's floor is above the limit's own rate, which a start of 0 still gives.
+    own = rate_of_limit_alone(shape, limit) else fail floor
+    if rate < own { fail UnworkableRate { nearest: own, obstacle: :limit } }
+    if rate > own {
+      nearest = if rate - own < floor.nearest - rate { own } else { floor.nearest }
+      fail UnworkableRate { nearest, obstacle: floor.obstacle }
+    }
+  }
+
   if rate > 1.0 { fail UnworkableRate { nearest: 1.0, obstacle: :above_one } }
 
   var chance = Chance { target: rate, start: 0.0, shape, limit }
@@ -123,7 +140,19 @@ pub fn Chance.new(rate: F64, shape: Shape = :linear, limit: Size? = none) -> Cha
 }
 
 spec fn is_workable(rate: F64, shape: Shape, limit: Size?) -> Bool {
-  shapes.is_sound(shape) and lowest_workable_rate(shape, limit).nearest <= rate <= 1.0
+  (shapes.is_sound(shape) and floor_of(shape, limit).nearest <= rate <= 1.0)
+    or (limit is some(misses)
+      and can_leave_wins_to(misses, shape)
+      and rate == 1.0 / F64(misses + 1))
+}
+
+// Two rates on the same side of the target are compared as they are, since their distances from it
+// could round to the same number.
+spec fn is_no_farther(offered: F64, other: F64, target: F64) -> Bool {
+  target < offered <= other
+    or other <= offered < target
+    or (offered < target < other and target - offered <= other - target)
+    or (other < target < offered and offered - target <= target - other)
 }
 
 // Whether a start of 0 has no chance at all before this limit, whose own rate isn't too rare.
@@ -135,8 +164,8 @@ spec fn can_leave_wins_to(limit: Size, shape: Shape) -> Bool {
 
 fn Chance.rate_from(self, start: F64) -> F64 { Chance { ..self, start }.rate() }
 
-// The refusal that any lower rate gets.
-fn lowest_workable_rate(shape: Shape, limit: Size?) -> UnworkableRate {
+// The rate from which every higher one is workable, and what stands in the way of those just below.
+fn floor_of(shape: Shape, limit: Size?) -> UnworkableRate {
   proved require shapes.is_sound(shape)
 
   // It's the highest of three floors, and names the one that it is.
@@ -169,6 +198,14 @@ fn rate_of_climb(shape: Shape, limit: Size?) -> Rate {
   proved require shapes.is_sound(shape)
 
   Chance { target: 0.0, start: F64.smallest_normal(), shape, limit }.rate()
+}
+
+// What a start of 0 pays, if that leaves every win to the limit and isn't too rare.
+fn rate_of_limit_alone(shape: Shape, limit: Size?) -> F64? {
+  misses = try limit
+  rate = 1.0 / F64(misses + 1)
+  never_climbs = shapes.chance_after(shape, 0.0, max(misses - 1, 0)) == 0.0
+  if never_climbs and rate >= lowest_rate { rate } else { none }
 }
 
 // Finds the lowest start that reaches the target. Positive floats are in the same order as their

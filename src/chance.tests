@@ -80,6 +80,12 @@ test "a limit's own rate is workable, even if doubling would win long before tha
   expect chance.start == 0.0 and plain_rate(chance) == 0.0005
 }
 
+test "a rate between the limit's and the shape's is offered whichever is nearer" {
+  expect refusal(0.0007, :geometric(2.0), limit: 1999)
+    == UnworkableRate { nearest: 0.0005, obstacle: :shape }
+  expect refusal(0.0008, :geometric(2.0), limit: 1999) == refusal(0.0008, :geometric(2.0))
+}
+
 test "a rate that's out of range is refused" {
   expect refusal(each(1.01, 20.0, F64.infinity()), :linear)
     == UnworkableRate { nearest: 1.0, obstacle: :above_one }
