@@ -162,3 +162,10 @@ test "the same tiers always get the same report" {
   tiers = Tiers.new([Chance.new(0.2), Chance.new(0.3)])
   expect tiers.report(1000) == tiers.report(1000)
 }
+
+test "a table with a tier for each of 400 prizes is reported on in good time" {
+  reports = Tiers.new(List.filled(400, Chance.new(0.001, :flat))).report(2000)
+
+  // Some rarer tier is being paid on 399 draws in a thousand.
+  expect reports[399].late_share.is_near(0.399, 0.04)
+}
