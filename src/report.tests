@@ -169,3 +169,19 @@ test "a table with a tier for each of 400 prizes is reported on in good time" {
   // Some rarer tier is being paid on 399 draws in a thousand.
   expect reports[399].late_share.is_near(0.399, 0.04)
 }
+
+// With this many tiers, any work for each pair of them at each sample would run out of time.
+test "a report's work grows only with its tiers times its samples, whatever their rates" {
+  (total, spread) = each((0.1, 1.0), (0.999, 1.0), (0.5, 1.1), (0.9, 3.0))
+  weights = List.filled_by(10, band => spread.powi(band))
+  bands = weights.map(weight => Chance.new(total * weight / weights.sum() / 2000.0, :flat))
+  reports = Tiers.new(bands.flat_map(chance => List.filled(2000, chance))).report(20)
+  expect reports.size == 20_000 and reports[1..].all(tier => tier.waits.samples == 20)
+
+  // Delays are short beside waits this long, so as with plain dice, 1 in e is longer than the mean.
+  longer = reports.sum(tier => {
+    1.0 - tier.waits.chance_within(tier.waits.mean.to_int() else panic("it's finite"))
+  })
+
+  expect (longer / 20_000.0).is_near(F64(-1.0).exp(), 0.005)
+}
