@@ -98,7 +98,8 @@ displacing it.
   place of `draw`, with a roll of `F64(Random.below(1 << 53)) / F64(1 << 53)`. `Tiers.draw_with`
   takes a list with a separate roll for each tier.
 - Make each `Chance` once, and share it. That takes about 10 ms at everyday rates, and about a
-  second at the rarest. A report on three tiers takes about 0.1 s, and a draw among them 25 ns.
+  second at the rarest. A report takes about 0.1 s for each tier, or up to a second for a very rare
+  one. A draw among three tiers takes 25 ns.
 
 ## What's proved
 

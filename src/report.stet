@@ -5,11 +5,7 @@
 // once. That's too many states to calculate in general, so it's measured by simulation.
 
 import random
-import ./tiers { Counter, Tally, pay_rarest }
 import ./waits { Waits }
-
-// It's fixed so that the same tiers always get the same report.
-const seed = 1
 
 pub data TierReport {
   // The share of all draws that pay this tier, in the long run.
@@ -21,42 +17,70 @@ pub data TierReport {
   late_share: F64,
 }
 
-// Reports on the last of these tiers, given the waits that each would have alone.
-pub fn of_last(alone: [Waits], samples: Size) -> TierReport {
+// Reports on tiers, rarest first, given the waits that each would have alone.
+pub fn of_tiers(alone: [Waits], samples: Size) -> List<TierReport> {
   require not alone.is_empty(), samples >= 1
 
-  tier = alone.size - 1
-  mean = alone[tier].mean
-  if tier == 0 {
-    return TierReport { rate: 1.0 / mean, waits: alone[0], late_share: 0.0 }
-  }
-
-  var rng = random.new(seed)
-  var counter = Counter { tiers: List.filled(alone.size, Tally {}) }
-  var earns_at = alone.map(each => waits.pick(each, edit rng))
-  var sample = List<Int>(), draw = 0, last_paid = 0, late = 0
-  while sample.size < samples {
-    // Draws on which nothing is earned or owed are skipped, so rare tiers take no longer.
-    next_earned = earns_at.min() else panic("there's a tier")
-    draw = if counter.tiers.any(tally => tally.owed > 0) { draw + 1 } else { next_earned }
-    was_owed = counter.tiers[tier].owed > 0
-
-    for earner, edit at in earns_at {
-      if at != draw { continue }
-      counter.tiers[earner].owed += 1
-      at += waits.pick(alone[earner], edit rng)
+  seen = simulate_payments(alone, samples)
+  List.filled_by(alone.size, tier => {
+    mean = alone[tier].mean
+    TierReport {
+      rate: 1.0 / mean,
+      waits: if tier == 0 { alone[0] } else { waits.of_sample(seen[tier].waits, mean) },
+      late_share: F64(seen[tier].late) / F64(samples),
     }
-
-    if pay_rarest(edit counter) == tier {
-      sample.push(draw - last_paid)
-      last_paid = draw
-      late += Int(was_owed)
-    }
-  }
-
-  TierReport {
-    rate: 1.0 / mean,
-    waits: waits.of_sample(sample, mean),
-    late_share: F64(late) / F64(samples),
-  }
+  })
 }
+
+type Win { tier: Size, earned_at: Int }
+
+fn is_sooner(a: Win, b: Win) -> Bool { a.earned_at < b.earned_at }
+
+fn is_paid_before(a: Win, b: Win) -> Bool { (a.tier, a.earned_at) < (b.tier, b.earned_at) }
+
+// What's been seen of one tier's payments. `waits` counts how often each wait came up.
+type Payments { count: Int = 0, late: Int = 0, last_at: Int = 0, waits: Map<Int, Int> = Map() }
+
+fn Payments.add(edit self, win: Win, draw: Int) {
+  @count += 1
+  @late += Int(win.earned_at < draw)
+  @waits.increment(draw - @last_at)
+  @last_at = draw
+}
+
+// Follows one participant until each lower tier has been paid `samples` times. A tier isn't
+// affected by those below it, so the commonest drop out as they finish, and each tier earns about
+// that many wins however rare the others are.
+fn simulate_payments(alone: [Waits], samples: Size) -> List<Payments> {
+  // The seeds are fixed so that the same tiers always get the same report. Each tier has its own,
+  // so that adding a commoner tier doesn't change its figures.
+  var rngs = List.filled_by(alone.size, tier => random.new(tier))
+  var coming = Heap<Win>(), owed = Heap<Win>()
+  for tier, edit rng in rngs {
+    coming.push(Win { tier, earned_at: waits.pick(alone[tier], edit rng) }, is_sooner)
+  }
+
+  var seen = List.filled(alone.size, Payments {}), lowest = alone.size - 1, draw = 0
+  while lowest > 0 {
+    // Draws on which nothing is earned or owed are skipped, so rare tiers take no longer.
+    draw = if owed.is_empty() { first_of(coming).earned_at } else { draw + 1 }
+    while first_of(coming).earned_at == draw {
+      win = first_of(coming)
+      if win.tier > lowest {
+        coming.pop(is_sooner)
+      } else {
+        owed.push(win, is_paid_before)
+        wait = waits.pick(alone[win.tier], edit rngs[win.tier])
+        coming.replace_first(Win { tier: win.tier, earned_at: draw + wait }, is_sooner)
+      }
+    }
+
+    paid = owed.pop(is_paid_before) else continue
+    if paid.tier > 0 and seen[paid.tier].count < samples { seen[paid.tier].add(paid, draw) }
+    while lowest > 0 and seen[lowest].count == samples { lowest -= 1 }
+  }
+
+  seen
+}
+
+fn first_of(coming: Heap<Win>) -> Win { coming.peek() else panic("the rarest never drops out") }

@@ -1,5 +1,5 @@
 import ./chance { Chance, Roll }
-import ./tiers { Tiers }
+import ./tiers { Counter, Tiers }
 
 test "the rarest tier's waits are calculated, and are the same as alone" {
   gold = Chance.new(0.1, limit: 14)
@@ -161,6 +161,12 @@ test "a report takes a million samples, and its shares are within 0.002 of an ex
 test "the same tiers always get the same report" {
   tiers = Tiers.new([Chance.new(0.2), Chance.new(0.3)])
   expect tiers.report(1000) == tiers.report(1000)
+}
+
+test "a commoner tier doesn't change the reports on those above it" {
+  chances = [Chance.new(0.01), Chance.new(0.2), Chance.new(0.2), Chance.new(0.5)]
+  kept = each(1..4)
+  expect Tiers.new(chances[..kept]).report(1000) == Tiers.new(chances).report(1000)[..kept]
 }
 
 test "a table with a tier for each of 400 prizes is reported on in good time" {

@@ -152,14 +152,11 @@ pub fn Tiers.draw_with(self, edit counter: Counter, rolls: [Roll]) -> Size? fail
 pub fn Tiers.report(self, samples: Size = 1_000_000) -> List<TierReport> {
   require samples >= 1, "a report needs at least one sample"
 
-  alone = @chances.map(chance => chance.waits())
-
-  // A tier isn't affected by those below it.
-  List.filled_by(alone.size, tier => report.of_last(alone[..tier + 1], samples))
+  report.of_tiers(@chances.map(chance => chance.waits()), samples)
 }
 
 // Settles a draw by paying one win of the rarest tier that's owed any.
-pub fn pay_rarest(edit counter: Counter) -> Size? {
+fn pay_rarest(edit counter: Counter) -> Size? {
   tier = try counter.tiers.find_where(tally => tally.owed > 0)
   counter.tiers[tier].owed -= 1
   tier

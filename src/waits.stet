@@ -74,21 +74,22 @@ pub fn of_climb(chance_after: fn(Size) -> F64, smooth_from: Size = 0) -> Waits {
   Waits { mean, longest, samples: none, stretches }
 }
 
-// Estimates the waits from a sample of them, when only their mean can be calculated.
-pub fn of_sample(take sample: List<Int>, mean: F64) -> Waits {
-  require not sample.is_empty()
+// Estimates the waits from a sample of them, when only their mean can be calculated. `counts`
+// says how often each wait came up.
+pub fn of_sample(counts: Map<Int, Int>, mean: F64) -> Waits {
+  require not counts.is_empty()
 
-  sample.sort()
-  var stretches = List<Stretch>(), remaining = sample.size, reach = 1.0
-  for equal in sample.chunks_by(wait => wait) {
-    chance = F64(equal.size) / F64(remaining)
-    stretch = Stretch { misses: equal[0] - 1, draws: 1, chance, reach }
+  samples = counts.values().sum()
+  var stretches = List<Stretch>(), remaining = samples, reach = 1.0
+  for equal in counts.entry_list().sorted_by(entry => entry.key) {
+    chance = F64(equal.value) / F64(remaining)
+    stretch = Stretch { misses: equal.key - 1, draws: 1, chance, reach }
     stretches.push(stretch)
     reach = stretch.reach_after(1)
-    remaining -= equal.size
+    remaining -= equal.value
   }
 
-  Waits { mean, longest: none, samples: sample.size, stretches }
+  Waits { mean, longest: none, samples, stretches }
 }
 
 // Picks a wait at random, without running its draws.

@@ -49,8 +49,14 @@ test "stretches agree with multiplying out one draw at a time" {
   expect (waits.mean / (mean + reach)).is_near(1.0, 1e-7)
 }
 
+fn counts_of(sample: [Int]) -> Map<Int, Int> {
+  var counts = Map<Int, Int>()
+  for wait in sample { counts.increment(wait) }
+  counts
+}
+
 test "waits from a sample" {
-  waits = of_sample([9, 2, 5, 2], 4.0)
+  waits = of_sample(counts_of([9, 2, 5, 2]), 4.0)
   expect waits.mean == 4.0 and waits.samples == 4 and waits.longest is none
   expect [1, 2, 4, 5, 8, 9].map(draws => waits.chance_within(draws))
     == [0.0, 0.5, 0.5, 0.75, 0.75, 1.0]
@@ -62,7 +68,7 @@ type Wait = Int where 1 <= it <= 1_000_000_000_000
 test "waits from any sample have that sample's shares" (sample: List<Wait>) {
   if sample.is_empty() { return }
 
-  waits = of_sample(sample.map(wait => Int(wait)), 1.0)
+  waits = of_sample(counts_of(sample.map(wait => Int(wait))), 1.0)
   for wait in sample {
     for draws in wait - 1..=wait + 1 {
       share = F64(sample.count(other => other <= draws)) / F64(sample.size)
