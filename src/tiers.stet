@@ -19,10 +19,10 @@ spec fn is_rarest_first(chances: [Chance]) -> Bool {
 // Whether the rates leave one draw in a million to miss. A single tier is never owed, so it
 // needn't.
 spec fn leaves_room(chances: [Chance]) -> Bool {
-  chances.size == 1 or not (total_rate(chances) > 1.0 - 1e-6)
+  chances.size == 1 or not (promised_in_all(chances) > 1.0 - 1e-6)
 }
 
-fn total_rate(chances: [Chance]) -> F64 { chances.sum(chance => chance.target) }
+spec fn promised_in_all(chances: [Chance]) -> F64 { chances.sum(chance => chance.target) }
 
 // All that has to be kept for a participant: a tally for each tier, rarest first.
 pub data Counter { tiers: List<Tally> }
@@ -70,7 +70,7 @@ pub fn Tiers.new(chances: [Chance]) -> Tiers fails BadTiers {
       and 1 <= tier < chances.size
       and chances[tier].target < chances[tier - 1].target
   } else if not leaves_room(chances) {
-    fails :overfull(total) and total == total_rate(chances)
+    fails :overfull(total) and total == promised_in_all(chances)
   } else {
     succeeds
   }
@@ -81,7 +81,7 @@ pub fn Tiers.new(chances: [Chance]) -> Tiers fails BadTiers {
   }
 
   // The margin also catches rates such as 0.1, 0.3 and 0.6, whose sum can round to just below 1.
-  total = total_rate(chances)
+  total = chances.sum(chance => chance.target)
   if chances.size > 1 and total > 1.0 - rate_tolerance { fail :overfull(total) }
 
   Tiers { chances }

@@ -44,6 +44,11 @@ test "tiers that can't all be honored are refused" {
   expect flat_tiers([0.08, 0.35, 0.57]) fails :overfull(_)
 }
 
+test "it's the promised rates that fill a table, however low the chances start" {
+  chances = [Chance.new(0.5, :linear), Chance.new(0.5, :flat, limit: 1)]
+  expect Tiers.new(chances) fails :overfull(total) and total == 1.0
+}
+
 test "ties, a nearly full table and one certain tier are accepted" {
   expect Tiers.new([Chance.new(0.2, :linear), Chance.new(0.2, :flat), Chance.new(0.2)]) succeeds
   expect flat_tiers([0.4, 0.599]) succeeds
