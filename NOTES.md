@@ -8,6 +8,14 @@
   The draw counts as a miss for the lower tier, and brings its guarantee one draw closer.
 - **Is the limit the number of misses, or the draw that wins?** Here it's the misses, as in "never
   misses more times in a row than its limit". So "guaranteed by the 90th draw" is a limit of 89.
+- **Should an owed win follow its prize when a retuning reorders the tiers?** Here it stays at its
+  position, and so is paid as another prize, with no warning. Following it would need a name for
+  each tier in the saved counter.
+- **Should a saved tally that lacks `misses` or `owed` be refused?** Here it loads with 0, so a
+  misspelled field loses what was owed. Refusing it would end the defaults in `Tally {}`.
+- **How exact must a report be?** Here a lower tier's `late_share` can be off by 0.05 on a crowded
+  table or one that runs almost like clockwork, and a calculated share by 0.0000001. Neither comes
+  with a warning. Closer figures would take longer.
 
 ## Rules that must always hold
 1. I never miss the rarest tier more times in a row than its limit.
@@ -18,7 +26,8 @@
 5. A miss never makes my odds worse.
 6. A rate that can't be kept is refused, and the rate that I'm offered in its place is the nearest
    one that works.
-7. The rates and waits that are reported are the ones that the draws really give.
+7. The rates and waits that are reported are the ones that the draws really give, as nearly as
+   README.md says.
 
 ## Other rules that a user would notice
 - A lower tier's climb starts again on the draw that earns its win, and not on the one that pays it.

@@ -41,7 +41,9 @@ The limit counts misses, so "guaranteed by the 90th draw" is `limit: 89`.
 
 `chance.after(misses)` is the chance of the next draw, `chance.rate()` is the long-run rate, and
 `chance.waits()` describes the draws from one win to the next. A `Waits` has `mean`, `longest`,
-`quantile(0.99)` and `chance_within(10)`.
+`quantile(0.99)` and `chance_within(10)`. Its shares can be off by about 0.0000001, so use `after`
+for odds that are smaller than one in ten thousand. A share that falls just on a draw, as 0.75 does
+for a flat chance of 0.75, may get the next draw as its quantile.
 
 A limit of 9 wins at least one draw in ten by itself, so `Chance.new(0.05, limit: 9)` fails with
 `UnworkableRate { nearest: 0.1, obstacle: :limit }`. So does a rate that's lower than the shape's
@@ -87,13 +89,17 @@ delays. Rates, mean waits and all of the rarest tier's figures are calculated. A
 figures are estimated from a million simulated wins, which typically puts a share within 0.002, and
 says little about waits that are rarer than one in ten thousand. A crowded table needs more, as in
 `report(20_000_000)`: with a million, `late_share` can be off by 0.003 when the rates add up to 0.9,
-by 0.01 at 0.99, and by 0.05 at 0.9999. A lower tier's `longest` is none, since rarer wins can keep
-displacing it.
+by 0.01 at 0.99, and by 0.05 at 0.9999. So do tiers whose rates are barely above their limits' own:
+it's off by 0.03 for 0.16667 with a limit of 5 beside 0.33334 with a limit of 2. A lower tier's
+`longest` is none, since rarer wins can keep displacing it.
 
 ## In a real program
 
 - A `Counter` is two numbers for each tier. Put it in a record of yours that `is Json` or
-  `is Bytes`, and save it in the same change as the prize.
+  `is Bytes`, and save it in the same change as the prize. A number that's missing from the JSON is
+  read as 0.
+- A counter knows its tiers only by position. If new rates change which prize is the rarer, reorder
+  each `counter.tiers` to match, or a win that's owed will be paid as the wrong prize.
 - `random.Rng` can be predicted from its output. If prizes are worth money, call `draw_with` in
   place of `draw`, with a roll of `F64(Random.below(1 << 53)) / F64(1 << 53)`. `Tiers.draw_with`
   takes a list with a separate roll for each tier.
@@ -104,7 +110,7 @@ displacing it.
 ## What's proved
 
 For any number of draws by `draw` or `draw_with`, with any rolls, from any saved counter, and even
-if the odds are retuned between draws (proved.stet):
+if the odds are retuned between draws, so long as the tiers keep their order (proved.stet):
 - A single chance, or the first of several tiers, never misses again once it has missed as often as
   its limit. The saved misses count, and the limit is the one in force at that draw.
 - Once a lower tier has missed as often as its limit, every draw pays it or a rarer tier, until it
@@ -122,23 +128,25 @@ For each call:
 - `Chance.new` refuses a bad shape, NaN, a rate above 1 and a rate below the floor, each with its
   own refusal, and nothing else. The floor is the highest of 1 / (limit + 1), one in a billion, and
   the rate that's calculated for the shape from the smallest start. `obstacle` says which.
-- One rate below a shape's floor is accepted: 1 / (limit + 1), if a start of 0 leaves every win to
-  the limit and that's at least one in a billion. It's then the rate that's offered for any lower one.
-- The `nearest` rate that's offered is never refused, is one that the limit allows, and is nearer
-  than any other rate that's accepted.
+- One rate below the floor is accepted: 1 / (limit + 1), if a start of 0 leaves every win to the
+  limit, and it's at least one in a billion. It's then what's offered for any lower rate.
+- The `nearest` rate that's offered is never refused, and is one that the limit allows. No other
+  rate that's accepted is nearer.
 - `Tiers.new` refuses exactly the lists that are empty, that aren't rarest first, or that have
   several tiers and leave less than one draw in a million to miss.
 
 The proofs are about calls that return. A draw panics if `draw_with` is given the wrong number of
-rolls, or if a damaged counter would come to owe more than 2^56 wins.
+rolls or a roll that isn't from 0 to below 1, or if a damaged counter would come to owe more than
+2^56 wins.
 
 **Checked on every call:** `Chance.new` panics unless the rate that it calculates for its answer is
 within one part in a million of the target, and the start and the floor are from 0 to 1.
 
 **Only tested:**
 - That the calculated rates and waits are the ones that draws really give. So the long-run rate is
-  only tested, and so is the floor that a shape sets. The tests compare with published tables, with
-  sums taken one draw at a time, and with long runs of real draws.
+  only tested, and so is the floor that a shape sets, and with it that no start could give a nearer
+  rate than the one that's offered. The tests compare with published tables, with sums taken one
+  draw at a time, and with long runs of real draws.
 - That calibration always passes its own check.
 - All of `report()`. It's compared with an exact model of three tiers, with queues whose answers are
   known, and with real draws.
