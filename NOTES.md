@@ -1,21 +1,12 @@
 # Notes
 
 ## Open questions about the spec
-- **Is a lucky win that's displaced kept too, or only a guaranteed one?** The spec only speaks of
-  guarantees. Here every displaced win stays owed, since dropping the lucky ones would pay the lower
-  tiers less often than promised.
-- **Does a rarer win use up a lower tier's guarantee, as "this tier or better"?** Here it doesn't.
-  The draw counts as a miss for the lower tier, and brings its guarantee one draw closer.
-- **Is the limit the number of misses, or the draw that wins?** Here it's the misses, as in "never
-  misses more times in a row than its limit". So "guaranteed by the 90th draw" is a limit of 89.
-- **Should an owed win follow its prize when a retuning reorders the tiers?** Here it stays at its
-  position, and so is paid as another prize, with no warning. Following it would need a name for
-  each tier in the saved counter.
-- **Should a saved tally that lacks `misses` or `owed` be refused?** Here it loads with 0, so a
-  misspelled field loses what was owed. Refusing it would end the defaults in `Tally {}`.
-- **How exact must a report be?** Here a lower tier's `late_share` can be off by 0.05 on a crowded
-  table or one that runs almost like clockwork, and a calculated share by 0.0000001. Neither comes
-  with a warning. Closer figures would take longer.
+- **Does the end of a counter's range count toward a countdown?** With no limit, a draw still wins
+  after 2^56 misses, yet a flat chance's countdown has to be none. Here that end only counts once
+  it's within 10,000 draws, where a forecast's chances would show it. Only a damaged counter is.
+- **How sure must an estimate be of its tolerance?** Here it comes from simulated participants,
+  enough that fewer than one question in 100,000 should be further off. A bound with no exceptions
+  would take a calculation that grows exponentially with the tiers.
 
 ## Rules that must always hold
 1. I never miss the rarest tier more times in a row than its limit.
@@ -28,16 +19,35 @@
    one that works.
 7. The rates and waits that are reported are the ones that the draws really give, as nearly as
    README.md says.
+8. If my countdown says n, I'm paid that tier or a rarer one within n draws, whatever the rolls, and
+   no smaller number could be promised.
+9. A forecast gives the odds that my real draws have. For a single chance, the rarest tier and every
+   "or better", that's to within one in a billion. A lower tier's other figures say that they're
+   estimates, and are within 0.01, or as close as I ask. For expected wins above 1, both are shares
+   of the figure itself.
+10. Asking for a forecast never changes my counter or my next draw.
+11. A forecast's answers agree, estimated or not. More draws never lower a chance, more wins never
+    raise it, and the budget is the first number of draws whose chance reaches the share. No chance
+    is exactly 1 unless it's certain, and "or better" is exactly 1 from the countdown on. The same
+    question always gets the same answer.
 
 ## Other rules that a user would notice
+- Every displaced win stays owed, whether it was lucky or guaranteed.
+- A rarer win doesn't use up a lower tier's guarantee. The draw counts as a miss for the lower tier,
+  and brings its guarantee one draw closer.
+- The limit counts misses, and not the draw that wins.
+- Tallies go by position. If a retuning reorders the tiers, an owed win is paid as the prize that's
+  now in its place.
+- A number that's missing from a saved tally reads as 0.
+- Reports are as exact as README.md says, and come with no warning when they're rough.
 - A lower tier's climb starts again on the draw that earns its win, and not on the one that pays it.
   It goes on rolling while it's owed, so it can be owed several wins, and be paid twice in a row.
 - Of two tiers with the same rate, the one that's listed first counts as the rarer.
 - Several tiers' rates have to leave at least one draw in a million to miss. The closer they come to
   that, the more wins the commonest tier is owed at a time. A single tier may have a rate of 1.
 - A list with no tiers is refused.
-- A counter can be used with retuned tiers, if there are as many. Its tallies go by position, and one
-  that's already past a lowered limit earns its win on the next draw.
+- A counter can be used with retuned tiers, if there are as many. A tally that's already past a
+  lowered limit earns its win on the next draw.
 - At exactly the lowest workable rate the starting chance may be 0, so that only the limit or the
   ramp ever wins.
 - The floor that a shape sets is the rate that it gives from the smallest normal float. With a steep
@@ -46,3 +56,12 @@
 - A participant's first wait is like any other, so over a few draws the share that win is below the
   long-run rate.
 - The same tiers always get the same report.
+- A forecast counts a win on the draw that pays it. So owed wins count, one to a draw and rarest
+  first, and a win that's displaced past the last draw doesn't.
+- A forecast takes any counter that a draw accepts, and from 0 to 10,000 draws. It refuses other
+  numbers of draws, a tier that doesn't exist, a share that isn't above 0 and below 1, and a
+  tolerance that isn't above 0. Of a wrong counter and a wrong tier, the counter is refused first.
+- Asking for no wins, or fewer, has a chance of 1 and a budget of 0 draws.
+- An estimated chance is never exactly 1, even where the win is certain.
+- The countdown and "or better" for ten draws take microseconds. Any other question about 100 draws
+  among three tiers takes under a second.
