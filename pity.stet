@@ -3,6 +3,7 @@
 pub module
 
 import ./src/chance
+import ./src/forecast
 import ./src/report
 import ./src/shape
 import ./src/tiers
@@ -27,3 +28,8 @@ pub type TierReport = report.TierReport
 // What `Tiers.new` and a draw among tiers can fail with.
 pub type BadTiers = tiers.BadTiers
 pub type WrongCounter = tiers.WrongCounter
+
+pub type Forecast = forecast.Forecast
+
+// What a forecast can fail with, besides `WrongCounter`.
+pub type BadForecast = forecast.BadForecast

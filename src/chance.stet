@@ -1,8 +1,10 @@
 // One yes-or-no chance, calibrated to a long-run rate.
 
 import random { Rng }
+import ./forecast { Forecast }
 import ./search { first_where }
 import ./shape as shapes { BadShape, Shape }
+import ./tiers { Tally }
 import ./waits { Waits }
 
 // A roll has 53 bits, so a draw's chance can be off by 2^-53. Below this rate, that would begin to
@@ -281,4 +283,9 @@ pub fn Chance.rate(self) -> F64 { 1.0 / @waits().mean }
 // How many draws it takes to get from one win to the next, or for a newcomer to get the first.
 pub fn Chance.waits(self) -> Waits {
   waits.of_climb(misses => @after(misses), shapes.smooth_from(@shape))
+}
+
+// What the next draws hold for a participant who's on this many misses.
+pub fn Chance.forecast(self, misses: Size) -> Forecast {
+  forecast.of_last([self], [Tally { misses }])
 }

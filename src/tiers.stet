@@ -6,6 +6,7 @@
 
 import random { Rng }
 import ./chance { Chance, Roll, rate_tolerance }
+import ./forecast { BadForecast, Forecast }
 import ./report { TierReport }
 
 // A tier is known by its position, and 0 is the rarest.
@@ -135,16 +136,27 @@ pub fn Tiers.draw_with(self, edit counter: Counter, rolls: [Roll]) -> Size? fail
 
   claim if succeeds { @settles(old counter, rolls, counter, result) }
 
-  if counter.tiers.size != @chances.size {
-    fail WrongCounter { expected_tiers: @chances.size, found_tiers: counter.tiers.size }
-  }
-
+  @check_fits(counter)
   for tier, chance in @chances {
     edit tally = counter.tiers[tier]
     if chance.draw_with(edit tally.misses, rolls[tier]) { tally.owed += 1 }
   }
 
   pay_rarest(edit counter)
+}
+
+fn Tiers.check_fits(self, counter: Counter) fails WrongCounter {
+  if counter.tiers.size != @chances.size {
+    fail WrongCounter { expected_tiers: @chances.size, found_tiers: counter.tiers.size }
+  }
+}
+
+// What the next draws hold of one tier, for the participant who has this counter.
+pub fn Tiers.forecast(self, counter: Counter, tier: Int) -> Forecast
+    fails WrongCounter | BadForecast {
+  @check_fits(counter)
+  if not (0 <= tier < @chances.size) { fail BadForecast.no_such_tier(tier) }
+  forecast.of_last(@chances[..=tier], counter.tiers[..=tier])
 }
 
 // The rates and waits that the draws give, rarest first. The spread of each lower tier's waits is
