@@ -103,6 +103,82 @@ test "the unluckiest participant is paid just as the countdown runs out" (seed: 
   }
 }
 
+// The ticket gives its figures to six places.
+const six_places = 5e-7
+
+test "or better is exactly 1 from the countdown on" {
+  newcomer = loot().forecast(on_misses([0, 0]), 1)
+  expect newcomer.or_better(5).is_near(0.255946, six_places)
+  expect newcomer.or_better(9) < 1.0 and newcomer.or_better(each(10, 11, 10_000)) == 1.0
+  expect loot().forecast(on_misses([80, 9]), 1).or_better(1) == 1.0
+}
+
+test "or better is below 1 while a miss is possible, however unlikely" {
+  expect Chance.new(0.2, :flat).forecast(0).or_better(10_000) == almost_certain
+  expect Chance.new(0.9, :flat, limit: 999).forecast(0).or_better(999) == almost_certain
+}
+
+test "no draws win nothing, even if a win is owed" {
+  expect loot().forecast(owed_two_epics(), 1).or_better(0) == 0.0
+}
+
+// An exact model of a huge crowd who all began with the same counter, as the share of them that has
+// each counter and has been paid each number of wins. It uses the real draws, with every
+// combination of luck, and none of the forecast's code.
+type Crowd = Map<(Counter, Int), F64>
+
+// The crowd after each number of draws from 0 to `draws`. `is_counted` says which tiers are wins.
+fn crowds(game: Game, draws: Size, is_counted: fn(Size) -> Bool) -> List<Crowd> {
+  var by_draw: List<Crowd> = [Map.of_pairs([((game.counter, 0), 1.0)])]
+  for done in 0..draws {
+    var next = Crowd()
+    for (before, wins), share_before in by_draw[done] {
+      for lucky_bits in 0..1 << before.tiers.size {
+        var share = share_before, rolls = List<Roll>()
+        for tier, chance in game.tiers.chances {
+          odds = chance.after(before.tiers[tier].misses)
+          is_lucky = ((lucky_bits >> tier) & 1) == 1
+          share *= if is_lucky { odds } else { 1.0 - odds }
+          rolls.push(if is_lucky { 0.0 } else { unluckiest_roll })
+        }
+
+        if share == 0.0 { continue }
+
+        var counter = copy before
+        has_won = game.tiers.draw_with(edit counter, rolls) is some(paid) and is_counted(paid)
+        next.get_or_insert((counter, wins + Int(has_won)), 0.0) += share
+      }
+    }
+
+    by_draw.push(next)
+  }
+
+  by_draw
+}
+
+fn share_with(crowd: Crowd, fewest: Int) -> F64 {
+  crowd.map((state, share) => if state.1 >= fewest { share } else { 0.0 }).sum()
+}
+
+fn all_have(crowd: Crowd, fewest: Int) -> Bool { crowd.all((state, _) => state.1 >= fewest) }
+
+test "or better is what the real draws give" (seed: u64) {
+  game = small_game(seed)
+  for tier in 0..game.counter.tiers.size {
+    forecast = game.tiers.forecast(game.counter, tier)
+    for draws, crowd in crowds(game, 6, paid => paid <= tier) {
+      expect forecast.or_better(draws).is_near(share_with(crowd, 1), 1e-12)
+      expect (forecast.or_better(draws) == 1.0) == all_have(crowd, 1)
+    }
+  }
+}
+
+test "a number of draws that's out of range is refused" {
+  forecast = loot().forecast(on_misses([0, 0]), each(0, 1))
+  draws = each(10_001, -1, Int.max_value())
+  expect forecast.or_better(draws) fails :draws_out_of_range(named) and named == draws
+}
+
 test "a tier that doesn't exist is refused" {
   tier = each(2, -1, Int.max_value())
   expect loot().forecast(on_misses([0, 0]), tier) fails BadForecast.no_such_tier(named)
@@ -119,4 +195,5 @@ test "a counter for another number of tiers is refused as a draw refuses it" {
 
 test "a refusal says what's wrong" {
   expect "{BadForecast.no_such_tier(2)}" == "there's no tier 2"
+  expect "{BadForecast.draws_out_of_range(-1)}" == "a forecast covers 0 to 10000 draws, and not -1"
 }
