@@ -30,6 +30,7 @@ pub type BadTiers = tiers.BadTiers
 pub type WrongCounter = tiers.WrongCounter
 
 pub type Forecast = forecast.Forecast
+pub type Figure<T> = forecast.Figure<T>
 
 // What a forecast can fail with, besides `WrongCounter`.
 pub type BadForecast = forecast.BadForecast

@@ -1,6 +1,7 @@
 // What one participant's next draws will pay of one tier, given their own counter.
 
 import ./chance { Chance }
+import ./payments
 import ./search { first_where }
 import ./shape
 import ./tiers { Tally }
@@ -8,33 +9,47 @@ import ./tiers { Tally }
 // The most draws that a forecast looks ahead.
 pub const most_draws = 10_000
 
+pub const default_tolerance = 0.01
+
 // The highest chance that's given for something that could still fail to happen.
 const almost_certain = 1.0 - F64.epsilon() / 2.0
 
 // A question that can't be answered.
-pub type BadForecast = no_such_tier(tier: Int) | draws_out_of_range(draws: Int)
+pub type BadForecast =
+  | no_such_tier(tier: Int)
+  | draws_out_of_range(draws: Int)
+  | tolerance_out_of_range(tolerance: F64)
 
 pub BadForecast is Shown {
   fn text(self) -> Text {
     match self {
       :no_such_tier(tier) => "there's no tier {tier}"
       :draws_out_of_range(draws) => "a forecast covers 0 to {most_draws} draws, and not {draws}"
+      :tolerance_out_of_range(tolerance) => "a tolerance must be above 0, and not {tolerance}"
     }
   }
 }
+
+// An estimate is within the forecast's tolerance, and any other value is calculated.
+pub data Figure<T> { value: T, is_estimate: Bool }
 
 // It holds its own copy of the counter, and so describes the draws from the moment it was made.
 pub type Forecast {
   // These run from the rarest tier to the one in question. Commoner tiers can't affect it.
   chances: List<Chance>,
   tallies: List<Tally>,
-} where 1 <= chances.size == tallies.size
+  tolerance: F64,
+} where 1 <= chances.size == tallies.size and tolerance > 0.0
 
 // The forecast for the last of these tiers.
-pub fn of_last(chances: [Chance], tallies: [Tally]) -> Forecast {
-  require 1 <= chances.size == tallies.size
+pub fn of_last(
+  chances: [Chance],
+  tallies: [Tally],
+  tolerance: F64 = default_tolerance,
+) -> Forecast {
+  require 1 <= chances.size == tallies.size, tolerance > 0.0
 
-  Forecast { chances, tallies }
+  Forecast { chances, tallies, tolerance }
 }
 
 // The fewest draws that are certain to pay this tier or a rarer one, counting the one that wins.
@@ -87,4 +102,38 @@ fn Forecast.or_better_by_draw(self, draws: Size) -> List<F64> {
   }
 
   chances
+}
+
+// The chance that this many draws pay this tier at least `wins` times.
+pub fn Forecast.chance(self, draws: Int, wins: Int = 1) -> Figure<F64> fails BadForecast {
+  check_draws(draws)
+  value = if wins <= 0 { 1.0 } else if wins > draws { 0.0 } else { @chances_by_wins(draws)[wins] }
+  Figure { value, is_estimate: true }
+}
+
+// How many times this many draws pay this tier, on average.
+pub fn Forecast.expected_wins(self, draws: Int) -> Figure<F64> fails BadForecast {
+  check_draws(draws)
+  Figure { value: @chances_by_wins(draws)[1..].sum(), is_estimate: true }
+}
+
+// The chance of at least each number of wins from 0 to `draws`. Every answer is read from this one
+// table, which is why they agree.
+fn Forecast.chances_by_wins(self, draws: Size) -> List<F64> {
+  or_better = @or_better_by_draw(draws)
+  paid = payments.estimate(@chances, @tallies, draws, @tolerance)
+
+  var by_wins: List<F64> = [1.0]
+  for draw in 1..=draws {
+    by_wins.push(0.0)
+
+    // An estimate could be above "or better" or below the last draw's, which no true chance is.
+    ceiling = min(or_better[draw], almost_certain)
+    shares = paid[draw].shares_from(draw)
+    for wins in 1..=draw {
+      by_wins[wins] = max(by_wins[wins], min(shares[wins], ceiling))
+    }
+  }
+
+  by_wins
 }

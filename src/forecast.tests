@@ -173,10 +173,131 @@ test "or better is what the real draws give" (seed: u64) {
   }
 }
 
+fn mean_of(crowd: Crowd) -> F64 { crowd.map((state, share) => F64(state.1) * share).sum() }
+
+fn is_estimate_of(figure: Figure<F64>, truth: F64, tolerance: F64 = 0.01) -> Bool {
+  figure.is_estimate and figure.value.is_near(truth, tolerance * max(truth, 1.0))
+}
+
+test "a newcomer's epics are estimated" {
+  epic = loot().forecast(on_misses([0, 0]), 1)
+  expect is_estimate_of(epic.chance(10), 0.997390) and epic.chance(10).value < 1.0
+  expect is_estimate_of(epic.expected_wins(100), 12.623448)
+  expect is_estimate_of(epic.chance(100, wins: 13), 0.504594)
+}
+
+test "a win that's displaced past the last draw doesn't count" {
+  epic = loot().forecast(on_misses([80, 9]), 1)
+  expect is_estimate_of(epic.chance(1), 0.514091) and is_estimate_of(epic.chance(2), 0.997129)
+}
+
+test "owed wins count one to a draw, rarest first, and the counter is left as it was" {
+  var counter = owed_two_epics()
+  epic = loot().forecast(counter, 1)
+  expect epic.chance(1).value == 0.0 and epic.chance(2, wins: 2).value == 0.0
+  expect is_estimate_of(epic.chance(2), 0.994091)
+  expect is_estimate_of(epic.chance(3, wins: 2), 0.988217)
+  expect counter == owed_two_epics()
+}
+
+test "a caller can ask for a closer estimate" {
+  epic = loot().forecast(on_misses([80, 9]), 1, tolerance: 0.002)
+  expect is_estimate_of(epic.chance(1), 0.514091, 0.002)
+  expect epic.chance(1) != loot().forecast(on_misses([80, 9]), 1).chance(1)
+}
+
+test "a lower tier's estimates are what the real draws give" (seed: u64) {
+  game = small_game(seed)
+  draws = 1 + Int(seed % 6)
+  for tier in 1..game.counter.tiers.size {
+    forecast = game.tiers.forecast(game.counter, tier)
+    crowd = crowds(game, draws, paid => paid == tier)[draws]
+    expect is_estimate_of(forecast.expected_wins(draws), mean_of(crowd))
+    for wins in 1..=2 {
+      chance = forecast.chance(draws, wins)
+      expect is_estimate_of(chance, share_with(crowd, wins)) and chance.value < 1.0
+      if share_with(crowd, wins) == 0.0 { expect chance.value == 0.0 }
+    }
+  }
+}
+
+// The chance of each number of wins from 0 to `draws`, with plain dice.
+fn binomial(draws: Size, chance: F64) -> List<F64> {
+  List.filled_by(draws + 1, wins => {
+    (n, k) = (F64(draws), F64(wins))
+    ways = (n + 1.0).ln_gamma() - (k + 1.0).ln_gamma() - (n - k + 1.0).ln_gamma()
+    (ways + k * chance.ln() + (n - k) * (-chance).log1p()).exp()
+  })
+}
+
+// Here a mean of about one win is mostly none and sometimes ten. As many participants as a chance
+// needs would be out by more than the tolerance.
+test "expected wins keep their tolerance when a long debt of rarer wins may just have ended" {
+  (owed, draws) = (each(100..116), 200)
+  tiers = Tiers.new([Chance.new(0.49, :flat), Chance.new(0.5, :flat)])
+  counter = Counter { tiers: [Tally { owed }, Tally { owed: draws }] }
+
+  // The lower tier is paid on every draw that the rarer one leaves.
+  var truth = 0.0
+  for earned, share in binomial(draws, 0.49) { truth += share * F64(max(draws - owed - earned, 0)) }
+  expect is_estimate_of(tiers.forecast(counter, 1, 0.05).expected_wins(draws), truth, 0.05)
+}
+
+test "the largest debts and droughts can be forecast" {
+  tiers = Tiers.new(List.filled(200, Chance.new(0.001, :flat)))
+  largest = Tally { misses: Size.largest(), owed: Size.largest() - 1 }
+  counter = Counter { tiers: List.filled(200, largest) }
+  expect tiers.forecast(counter, 0, 0.1).expected_wins(5).value.is_near(5.0, 1e-12)
+  expect tiers.forecast(counter, 199, 0.1).expected_wins(5).value == 0.0
+}
+
+test "no wins are certain, and more wins than draws are impossible" {
+  forecast = loot().forecast(owed_two_epics(), each(0, 1))
+  draws = each(0, 3, 10_000)
+  for wins in [0, -1, Int.min_value()] { expect forecast.chance(draws, wins).value == 1.0 }
+  for wins in [draws + 1, Int.max_value()] { expect forecast.chance(draws, wins).value == 0.0 }
+}
+
+// Rough estimates are the likeliest to disagree.
+test "the answers agree with each other, estimated or not" (seed: u64) {
+  game = small_game(seed)
+  tier = game.counter.tiers.size - 1
+  forecast = game.tiers.forecast(game.counter, tier, 0.04)
+  chances = List.filled_by(6, draws => {
+    List.filled_by(6, wins => forecast.chance(draws, wins).value)
+  })
+
+  for draws, by_wins in chances {
+    expect by_wins.reversed().is_sorted() and by_wins[1] <= forecast.or_better(draws)
+    expect forecast.expected_wins(draws).value == by_wins[1..].sum()
+  }
+
+  for wins in 0..6 { expect chances.map(by_wins => by_wins[wins]).is_sorted() }
+  expect game.tiers.forecast(game.counter, tier, 0.04).chance(5, wins: 2).value == chances[5][2]
+}
+
+test "an estimate is never above or better, even with next to nothing rarer" {
+  tiers = Tiers.new([Chance.new(1e-9, :flat), Chance.new(0.1, :flat)])
+  forecast = tiers.forecast(tiers.new_counter(), 1, 0.1)
+  for draws in 1..40 {
+    expect forecast.chance(draws).value <= forecast.or_better(draws)
+  }
+}
+
+test "a tolerance that isn't above 0 is refused" {
+  expect loot().forecast(
+    on_misses([0, 0]),
+    1,
+    each(0.0, -0.01, F64.nan()),
+  ) fails BadForecast.tolerance_out_of_range(_)
+}
+
 test "a number of draws that's out of range is refused" {
   forecast = loot().forecast(on_misses([0, 0]), each(0, 1))
   draws = each(10_001, -1, Int.max_value())
   expect forecast.or_better(draws) fails :draws_out_of_range(named) and named == draws
+  expect forecast.chance(draws, each(0, 1)) fails :draws_out_of_range(_)
+  expect forecast.expected_wins(draws) fails :draws_out_of_range(_)
 }
 
 test "a tier that doesn't exist is refused" {
@@ -196,4 +317,5 @@ test "a counter for another number of tiers is refused as a draw refuses it" {
 test "a refusal says what's wrong" {
   expect "{BadForecast.no_such_tier(2)}" == "there's no tier 2"
   expect "{BadForecast.draws_out_of_range(-1)}" == "a forecast covers 0 to 10000 draws, and not -1"
+  expect "{BadForecast.tolerance_out_of_range(0.0)}" == "a tolerance must be above 0, and not 0"
 }

@@ -151,12 +151,18 @@ fn Tiers.check_fits(self, counter: Counter) fails WrongCounter {
   }
 }
 
-// What the next draws hold of one tier, for the participant who has this counter.
-pub fn Tiers.forecast(self, counter: Counter, tier: Int) -> Forecast
-    fails WrongCounter | BadForecast {
+// What the next draws hold of one tier, for the participant who has this counter. Estimates
+// are within the tolerance, or that share of themselves if they're above 1.
+pub fn Tiers.forecast(
+  self,
+  counter: Counter,
+  tier: Int,
+  tolerance: F64 = forecast.default_tolerance,
+) -> Forecast fails WrongCounter | BadForecast {
   @check_fits(counter)
   if not (0 <= tier < @chances.size) { fail BadForecast.no_such_tier(tier) }
-  forecast.of_last(@chances[..=tier], counter.tiers[..=tier])
+  if not (tolerance > 0.0) { fail BadForecast.tolerance_out_of_range(tolerance) }
+  forecast.of_last(@chances[..=tier], counter.tiers[..=tier], tolerance)
 }
 
 // The rates and waits that the draws give, rarest first. The spread of each lower tier's waits is

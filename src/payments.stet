@@ -1,0 +1,137 @@
+// How many wins of a tier a participant will have been paid, after each of their next draws.
+//
+// Nothing that's worked out for a draw depends on how many more were asked for. So a question about
+// 10 draws and one about 100 agree about the first 10 to the last bit.
+
+import random { Rng }
+import ./chance { Chance }
+import ./spread { Spread }
+import ./tiers { Tally }
+
+// Droughts that are less likely than this are cut short.
+const negligible = 1e-18
+
+// An estimate's tolerance is this many standard errors, which 7 in a million estimates exceed.
+const standard_errors = 4.5
+
+// How many participants are simulated between two looks at whether that's enough.
+const batch = 2500
+
+// For each number of draws from 0 to `draws`, the chance that they all miss. The list ends early if
+// that comes to 0.
+fn reach_by_draw(chance: Chance, misses: Size, draws: Size) -> List<F64> {
+  var by_draw: List<F64> = [1.0], reach = 1.0
+  for done in 0..draws {
+    reach *= 1.0 - chance.after(misses + done)
+    if reach < negligible { return by_draw + [0.0] }
+    by_draw.push(reach)
+  }
+
+  by_draw
+}
+
+// Rolls are whole numbers here, since that's faster.
+const roll_bits = 53
+const bucket_bits = 10
+
+// Picks waits at random. `Waits` can too, but takes many times as long over each.
+type WaitTable {
+  // For each number of draws, how many of the rolls give a longer wait. The last is 0.
+  longer: List<u64>,
+  // The rolls are split into equal buckets, and this is the shortest wait in each.
+  shortest: [u16; 1 << bucket_bits],
+}
+
+// A wait that goes past `draws` is given as one draw longer than that.
+fn WaitTable.new(chance: Chance, misses: Size, draws: Size) -> WaitTable {
+  longer = (reach_by_draw(chance, misses, draws) + [0.0]).map(reach => {
+    u64(reach.ldexp(roll_bits).to_int() else panic("a chance is from 0 to 1"))
+  })
+
+  var shortest = [u16(0); 1 << bucket_bits]
+  for bucket, edit wait in shortest {
+    wait = u16(longer.partition_point(rolls => rolls >> (roll_bits - bucket_bits) > u64(bucket)))
+  }
+
+  WaitTable { longer, shortest }
+}
+
+inline fn WaitTable.pick(self, edit rng: Rng) -> Int {
+  roll = rng.next() >> (64 - roll_bits)
+  var wait = Int(@shortest[roll >> (roll_bits - bucket_bits)])
+  while @longer[wait] > roll { wait += 1 }
+  wait
+}
+
+// One tier, as a simulated participant starts on it.
+type Earner { owed: Size, first: WaitTable, later: WaitTable }
+
+// Adds to each draw the wins that it earns. Those that are owed already go with draw 1.
+fn Earner.earn(self, edit rng: Rng, edit by_draw: [Int]) {
+  // Each draw pays only one, so a larger debt makes no difference, and could overflow.
+  by_draw[1] += min(@owed, by_draw.size)
+
+  var draw = @first.pick(edit rng)
+  while draw < by_draw.size {
+    by_draw[draw] += 1
+    draw += @later.pick(edit rng)
+  }
+}
+
+// Estimates the wins that the last of these tiers has paid after each number of draws from 0 to
+// `draws`, by simulating participants until each of those is within the tolerance.
+pub fn estimate(chances: [Chance], tallies: [Tally], draws: Size, tolerance: F64) -> List<Spread> {
+  require 1 <= chances.size == tallies.size, tolerance > 0.0
+
+  earners = List.filled_by(chances.size, tier => Earner {
+    owed: tallies[tier].owed,
+    first: WaitTable(chances[tier], tallies[tier].misses, draws),
+    later: WaitTable(chances[tier], 0, draws),
+  })
+
+  var seen = [Spread.all_on(0)] + List.filled(draws, Spread.empty())
+  var unsettled = List.filled_by(draws, done => done + 1), simulated = 0
+  while unsettled.last() is some(last) {
+    for participant in simulated..simulated + batch {
+      paid = play(earners, participant, last)
+      for draw in unsettled { seen[draw].add(paid[draw]) }
+    }
+
+    simulated += batch
+    unsettled.retain(draw => F64(simulated) < participants_needed(seen[draw], tolerance))
+  }
+
+  seen
+}
+
+// The wins that the last tier has paid one participant, after each number of draws.
+fn play(earners: [Earner], participant: Int, draws: Size) -> List<Int> {
+  var rarer = List.filled(draws + 1, 0), own = List.filled(draws + 1, 0)
+  for tier, earner in earners {
+    // The seeds are fixed so that the same question gets the same answer. Each tier has its own, so
+    // that its rolls don't depend on how many the others took.
+    var rng = random.stream(tier, participant)
+    edit by_draw = if tier < earners.size - 1 { rarer } else { own }
+    earner.earn(edit rng, edit by_draw)
+  }
+
+  var paid = List.filled(draws + 1, 0), rarer_owed = 0, own_owed = 0, wins = 0
+  for draw in 1..=draws {
+    rarer_owed += rarer[draw]
+    own_owed += own[draw]
+    is_paid = (rarer_owed == 0) & (own_owed > 0)
+    rarer_owed = max(rarer_owed - 1, 0)
+    own_owed -= Int(is_paid)
+    wins += Int(is_paid)
+    paid[draw] = wins
+  }
+
+  paid
+}
+
+// A chance's variance is at most 1/4. That of the wins can be far higher, as when a long run of
+// rarer wins that are owed may or may not have ended by this draw.
+fn participants_needed(seen: Spread, tolerance: F64) -> F64 {
+  variance = max(0.25, seen.variance() / max(seen.mean(), 1.0).powi(2))
+  variance * (standard_errors / tolerance).powi(2)
+}
