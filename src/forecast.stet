@@ -14,6 +14,9 @@ pub const default_tolerance = 0.01
 // The highest chance that's given for something that could still fail to happen.
 const almost_certain = 1.0 - F64.epsilon() / 2.0
 
+// The highest roll, which only wins a draw that's certain.
+const worst_roll = 1.0 - F64.epsilon() / 2.0
+
 // A question that can't be answered.
 pub type BadForecast =
   | no_such_tier(tier: Int)
@@ -107,33 +110,60 @@ fn Forecast.or_better_by_draw(self, draws: Size) -> List<F64> {
 // The chance that this many draws pay this tier at least `wins` times.
 pub fn Forecast.chance(self, draws: Int, wins: Int = 1) -> Figure<F64> fails BadForecast {
   check_draws(draws)
-  value = if wins <= 0 { 1.0 } else if wins > draws { 0.0 } else { @chances_by_wins(draws)[wins] }
-  Figure { value, is_estimate: true }
+  value = if wins <= 0 {
+    1.0
+  } else if wins > draws {
+    0.0
+  } else if wins == 1 and not @is_lower_tier() {
+    @or_better(draws)
+  } else {
+    @chances_by_wins(draws)[wins]
+  }
+
+  Figure { value, is_estimate: @is_lower_tier() }
 }
 
 // How many times this many draws pay this tier, on average.
 pub fn Forecast.expected_wins(self, draws: Int) -> Figure<F64> fails BadForecast {
   check_draws(draws)
-  Figure { value: @chances_by_wins(draws)[1..].sum(), is_estimate: true }
+  Figure { value: @chances_by_wins(draws)[1..].sum(), is_estimate: @is_lower_tier() }
 }
 
 // The chance of at least each number of wins from 0 to `draws`. Every answer is read from this one
 // table, which is why they agree.
 fn Forecast.chances_by_wins(self, draws: Size) -> List<F64> {
   or_better = @or_better_by_draw(draws)
-  paid = payments.estimate(@chances, @tallies, draws, @tolerance)
+  spreads = if @is_lower_tier() {
+    payments.estimate(@chances, @tallies, draws, @tolerance)
+  } else {
+    payments.calculate(@chances[0], @tallies[0], draws)
+  }
 
   var by_wins: List<F64> = [1.0]
+  var unluckiest = @tallies[0].misses
+  var certain_wins = Int(@tallies[0].owed)
   for draw in 1..=draws {
     by_wins.push(0.0)
 
-    // An estimate could be above "or better" or below the last draw's, which no true chance is.
+    // Sampling or rounding could put a share above "or better" or below the last draw's, which no
+    // true chance is.
     ceiling = min(or_better[draw], almost_certain)
-    shares = paid[draw].shares_from(draw)
+    shares = spreads[draw].shares_from(draw)
     for wins in 1..=draw {
       by_wins[wins] = max(by_wins[wins], min(shares[wins], ceiling))
     }
+
+    if @is_lower_tier() { continue }
+
+    // Nothing is better than the rarest tier, and it's certain of what the worst rolls would win.
+    by_wins[1] = or_better[draw]
+    certain_wins += Int(@chances[0].draw_with(edit unluckiest, worst_roll))
+    by_wins[1..=min(certain_wins, draw)].fill(1.0)
   }
 
   by_wins
 }
+
+// When a lower tier is paid depends on every rarer tally at once, which is too many states to
+// calculate in general.
+fn Forecast.is_lower_tier(self) -> Bool { @chances.size > 1 }

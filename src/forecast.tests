@@ -1,3 +1,4 @@
+import arrays
 import random { Rng }
 import ./chance { Roll, UnworkableRate }
 import ./shape { Shape }
@@ -247,8 +248,59 @@ test "the largest debts and droughts can be forecast" {
   tiers = Tiers.new(List.filled(200, Chance.new(0.001, :flat)))
   largest = Tally { misses: Size.largest(), owed: Size.largest() - 1 }
   counter = Counter { tiers: List.filled(200, largest) }
-  expect tiers.forecast(counter, 0, 0.1).expected_wins(5).value.is_near(5.0, 1e-12)
+  expect tiers.forecast(counter, 0).expected_wins(5).value == 5.0
   expect tiers.forecast(counter, 199, 0.1).expected_wins(5).value == 0.0
+}
+
+fn is_calculated(figure: Figure<F64>, truth: F64, tolerance: F64 = six_places) -> Bool {
+  not figure.is_estimate and figure.value.is_near(truth, tolerance)
+}
+
+test "a flat chance is forecast like plain dice" {
+  dice = Chance.new(0.2, :flat).forecast(0)
+  expect is_calculated(dice.chance(10), 0.892626)
+  expect is_calculated(dice.chance(10, wins: 2), 0.624190)
+  expect is_calculated(dice.expected_wins(10), 2.0, 2e-9)
+  expect dice.chance(0).value == 0.0 and dice.expected_wins(0).value == 0.0
+  expect dice.chance(10_000).value < 1.0 and dice.chance(1000, wins: 2).value < 1.0
+}
+
+test "a chance that only wins by its limit is forecast with certainty" {
+  clockwork = Chance.new(0.25, :flat, limit: 3).forecast(2)
+  expect clockwork.chance(1).value == 0.0 and clockwork.expected_wins(9).value == 2.0
+  expect clockwork.chance(9, wins: 3).value == 0.0 and clockwork.chance(10, wins: 3).value == 1.0
+}
+
+test "the rarest tier's figures are calculated, and are the same as alone" {
+  is_alone = each(true, false)
+  [newcomer, veteran] = arrays.map([0, 70], misses => {
+    if is_alone { legendary().forecast(misses) } else { loot().forecast(on_misses([misses, 0]), 0) }
+  })
+
+  expect is_calculated(newcomer.expected_wins(10), 0.059089)
+  expect is_calculated(newcomer.chance(50), 0.256452)
+  expect is_calculated(veteran.chance(10), 0.875586)
+  expect is_calculated(veteran.expected_wins(10), 0.891018)
+  expect is_calculated(loot().forecast(on_misses([80, 9]), 0).chance(1), 0.485909)
+}
+
+test "the rarest tier's figures are what the real draws give" (seed: u64) {
+  game = small_game(seed)
+  forecast = game.tiers.forecast(game.counter, 0)
+  for draws, crowd in crowds(
+    game,
+    if game.counter.tiers.size == 1 { 25 } else { 6 },
+    paid => paid == 0,
+  ) {
+    expect is_calculated(forecast.expected_wins(draws), mean_of(crowd), 1e-12)
+    expect forecast.chance(draws).value == forecast.or_better(draws)
+    for wins in 0..=draws + 1 {
+      chance = forecast.chance(draws, wins)
+      expect is_calculated(chance, share_with(crowd, wins), 1e-12)
+      expect (chance.value == 1.0) == all_have(crowd, wins)
+      if share_with(crowd, wins) == 0.0 { expect chance.value == 0.0 }
+    }
+  }
 }
 
 test "no wins are certain, and more wins than draws are impossible" {
@@ -261,7 +313,7 @@ test "no wins are certain, and more wins than draws are impossible" {
 // Rough estimates are the likeliest to disagree.
 test "the answers agree with each other, estimated or not" (seed: u64) {
   game = small_game(seed)
-  tier = game.counter.tiers.size - 1
+  tier = Int(seed % 3) % game.counter.tiers.size
   forecast = game.tiers.forecast(game.counter, tier, 0.04)
   chances = List.filled_by(6, draws => {
     List.filled_by(6, wins => forecast.chance(draws, wins).value)

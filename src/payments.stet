@@ -8,7 +8,7 @@ import ./chance { Chance }
 import ./spread { Spread }
 import ./tiers { Tally }
 
-// Droughts that are less likely than this are cut short.
+// Droughts and numbers of wins that are less likely than this are left out.
 const negligible = 1e-18
 
 // An estimate's tolerance is this many standard errors, which 7 in a million estimates exceed.
@@ -25,6 +25,32 @@ fn reach_by_draw(chance: Chance, misses: Size, draws: Size) -> List<F64> {
     reach *= 1.0 - chance.after(misses + done)
     if reach < negligible { return by_draw + [0.0] }
     by_draw.push(reach)
+  }
+
+  by_draw
+}
+
+// Calculates the wins that a tier has earned or was owed, after each number of draws from 0 to
+// `draws`. If there's no rarer tier, it has been paid that many, up to one for each draw.
+pub fn calculate(chance: Chance, tally: Tally, draws: Size) -> List<Spread> {
+  first = reach_by_draw(chance, tally.misses, draws)
+  later = reach_by_draw(chance, 0, draws)
+
+  // `winners[draw]` is those who earn a win on that draw. Draw 0 stands for the start, and so is
+  // followed by the first wait.
+  var winners: List<Spread> = [Spread.all_on(tally.owed)], by_draw = copy winners
+  for draw in 1..=draws {
+    var winning = Spread.empty(), missing = Spread.empty()
+    for last_win in 0..draw {
+      (reach, wait) = (if last_win == 0 { first[..] } else { later[..] }, draw - last_win)
+      if wait >= reach.size { continue }
+      winning.add_share(winners[last_win], reach[wait - 1] - reach[wait])
+      missing.add_share(winners[last_win], reach[wait])
+    }
+
+    winners.push(winning.after_a_win(negligible))
+    missing.add_share(winners[draw], 1.0)
+    by_draw.push(missing)
   }
 
   by_draw

@@ -15,6 +15,23 @@ pub fn Spread.add(edit self, wins: Int) {
   @weights[wins - @fewest] += 1.0
 }
 
+// Adds this share of another crowd.
+pub simd fn Spread.add_share(edit self, other: Spread, share: F64) {
+  if share == 0.0 or other.weights.is_empty() { return }
+
+  @make_room(other.fewest, other.fewest + other.weights.size)
+  from = other.fewest - @fewest
+  edit weights = @weights[from..from + other.weights.size]
+  for at, weight in other.weights { weights[at] += share * weight }
+}
+
+// The same crowd with one more win each, leaving out weights at the ends that are below `least`.
+pub fn Spread.after_a_win(self, least: F64) -> Spread {
+  first = @weights.find_where(weight => weight >= least) else return Spread.empty()
+  last = @weights.find_last_where(weight => weight >= least) else panic("there's a first")
+  Spread { fewest: @fewest + first + 1, weights: @weights[first..=last] }
+}
+
 // Gives a weight to every number of wins in `from..to`.
 fn Spread.make_room(edit self, from: Int, to: Int) {
   if @weights.is_empty() { @fewest = from }
