@@ -21,6 +21,7 @@ const worst_roll = 1.0 - F64.epsilon() / 2.0
 pub type BadForecast =
   | no_such_tier(tier: Int)
   | draws_out_of_range(draws: Int)
+  | share_out_of_range(share: F64)
   | tolerance_out_of_range(tolerance: F64)
 
 pub BadForecast is Shown {
@@ -28,6 +29,7 @@ pub BadForecast is Shown {
     match self {
       :no_such_tier(tier) => "there's no tier {tier}"
       :draws_out_of_range(draws) => "a forecast covers 0 to {most_draws} draws, and not {draws}"
+      :share_out_of_range(share) => "a share must be above 0 and below 1, and not {share}"
       :tolerance_out_of_range(tolerance) => "a tolerance must be above 0, and not {tolerance}"
     }
   }
@@ -110,28 +112,47 @@ fn Forecast.or_better_by_draw(self, draws: Size) -> List<F64> {
 // The chance that this many draws pay this tier at least `wins` times.
 pub fn Forecast.chance(self, draws: Int, wins: Int = 1) -> Figure<F64> fails BadForecast {
   check_draws(draws)
-  value = if wins <= 0 {
-    1.0
-  } else if wins > draws {
-    0.0
-  } else if wins == 1 and not @is_lower_tier() {
-    @or_better(draws)
-  } else {
-    @chances_by_wins(draws)[wins]
-  }
-
-  Figure { value, is_estimate: @is_lower_tier() }
+  @figure(@chance_by_draw(draws, wins)[draws])
 }
 
 // How many times this many draws pay this tier, on average.
 pub fn Forecast.expected_wins(self, draws: Int) -> Figure<F64> fails BadForecast {
   check_draws(draws)
-  Figure { value: @chances_by_wins(draws)[1..].sum(), is_estimate: @is_lower_tier() }
+  @figure(@chance_by_wins(draws, _ => {})[1..].sum())
 }
 
-// The chance of at least each number of wins from 0 to `draws`. Every answer is read from this one
-// table, which is why they agree.
-fn Forecast.chances_by_wins(self, draws: Size) -> List<F64> {
+// The fewest draws whose chance of at least `wins` wins reaches this share, or none if 10,000
+// aren't enough.
+pub fn Forecast.budget(self, wins: Int, share: F64) -> Figure<Int?> fails BadForecast {
+  if not (0.0 < share < 1.0) { fail :share_out_of_range(share) }
+
+  // Most budgets are small, and looking far ahead is slow.
+  var draws = 100
+  loop {
+    enough = @chance_by_draw(draws, wins).find_where(chance => chance >= share)
+    if enough is not none or draws == most_draws { return @figure(enough) }
+    draws = min(2 * draws, most_draws)
+  }
+}
+
+fn Forecast.figure<T>(self, take value: T) -> Figure<T> {
+  Figure { value, is_estimate: @is_lower_tier() }
+}
+
+// The chance of at least this many wins, for each number of draws from 0 to `draws`.
+fn Forecast.chance_by_draw(self, draws: Size, wins: Int) -> List<F64> {
+  if wins <= 0 { return List.filled(draws + 1, 1.0) }
+  if wins > draws { return List.filled(draws + 1, 0.0) }
+  if wins == 1 and not @is_lower_tier() { return @or_better_by_draw(draws) }
+
+  var by_draw: List<F64> = [0.0]
+  _ = @chance_by_wins(draws, by_wins => by_draw.push(by_wins[wins]))
+  by_draw
+}
+
+// The chance of at least each number of wins from 0 to `draws`, in that many draws. It's also shown
+// to `after_each` as it stands after each draw. The answers agree because they're all read from it.
+fn Forecast.chance_by_wins(self, draws: Size, after_each: fn([F64])) -> List<F64> {
   or_better = @or_better_by_draw(draws)
   spreads = if @is_lower_tier() {
     payments.estimate(@chances, @tallies, draws, @tolerance)
@@ -139,12 +160,9 @@ fn Forecast.chances_by_wins(self, draws: Size) -> List<F64> {
     payments.calculate(@chances[0], @tallies[0], draws)
   }
 
-  var by_wins: List<F64> = [1.0]
-  var unluckiest = @tallies[0].misses
-  var certain_wins = Int(@tallies[0].owed)
+  var by_wins = [1.0] + List.filled(draws, 0.0)
+  var unluckiest = @tallies[0].misses, certain_wins = Int(@tallies[0].owed)
   for draw in 1..=draws {
-    by_wins.push(0.0)
-
     // Sampling or rounding could put a share above "or better" or below the last draw's, which no
     // true chance is.
     ceiling = min(or_better[draw], almost_certain)
@@ -153,12 +171,14 @@ fn Forecast.chances_by_wins(self, draws: Size) -> List<F64> {
       by_wins[wins] = max(by_wins[wins], min(shares[wins], ceiling))
     }
 
-    if @is_lower_tier() { continue }
-
     // Nothing is better than the rarest tier, and it's certain of what the worst rolls would win.
-    by_wins[1] = or_better[draw]
-    certain_wins += Int(@chances[0].draw_with(edit unluckiest, worst_roll))
-    by_wins[1..=min(certain_wins, draw)].fill(1.0)
+    if not @is_lower_tier() {
+      by_wins[1] = or_better[draw]
+      certain_wins += Int(@chances[0].draw_with(edit unluckiest, worst_roll))
+      by_wins[1..=min(certain_wins, draw)].fill(1.0)
+    }
+
+    after_each(by_wins)
   }
 
   by_wins

@@ -336,6 +336,65 @@ test "an estimate is never above or better, even with next to nothing rarer" {
   }
 }
 
+test "the budgets of single chances are calculated" {
+  dice = Chance.new(0.2, :flat).forecast(0)
+  expect dice.budget(1, 0.9) == Figure<Int?> { value: 11, is_estimate: false }
+  expect Chance.new(0.25, :flat, limit: 3).forecast(2).budget(3, 0.5).value == 10
+  for (misses, budget) in [(0, 234), (70, 166)] {
+    expect legendary().forecast(misses).budget(3, 0.9).value == budget
+    expect loot().forecast(on_misses([misses, 0]), 0).budget(3, 0.9).value == budget
+  }
+}
+
+test "a lower tier's budget is an estimate" {
+  expect loot().forecast(on_misses([0, 0]), 1).budget(3, 0.9)
+    == Figure<Int?> { value: 29, is_estimate: true }
+}
+
+test "there's no budget if 10,000 draws aren't enough" {
+  set_time_limit(120s)
+
+  expect Chance.new(0.2, :flat).forecast(0).budget(each(3000, 10_001, Int.max_value()), 0.5).value
+    is none
+
+  clockwork = Chance.new(1.0 / 10_001.0, :flat, limit: 10_000)
+  expect clockwork.forecast(0).budget(1, 0.5).value is none
+  expect clockwork.forecast(1).budget(1, 0.5).value == 10_000
+}
+
+test "no wins need no draws" {
+  expect loot().forecast(on_misses([0, 0]), each(0, 1)).budget(0, 0.99).value == 0
+}
+
+test "a share that's next to 1 has a budget" {
+  // Fewer than 2 heads in 59 tosses have a chance of 60 / 2^59, which is just below 2^-53.
+  budget = Chance.new(0.5, :flat).forecast(0).budget(2, almost_certain).value
+  expect budget is some(draws) and 58 <= draws <= 60
+}
+
+// The shares are the chances themselves, so one bit of difference between the two would show.
+test "a budget is the first number of draws whose chance reaches the share" (seed: u64) {
+  game = small_game(seed)
+  forecast = game.tiers.forecast(game.counter, Int(seed % 3) % game.counter.tiers.size, 0.05)
+  draws = 1 + Int(seed % 151)
+  wins = 1 + draws / 7
+  chance = forecast.chance(draws, wins).value
+  for share in [chance, chance.nextafter(1.0)] {
+    if not (0.0 < share < 1.0) { continue }
+    budget = forecast.budget(wins, share).value else panic("it's far below 10,000")
+    expect forecast.chance(budget - 1, wins).value < share <= forecast.chance(budget, wins).value
+    expect (budget <= draws) == (share == chance)
+  }
+}
+
+test "a share that isn't above 0 and below 1 is refused" {
+  forecast = loot().forecast(on_misses([0, 0]), each(0, 1))
+  expect forecast.budget(
+    each(0, 1),
+    each(1.0, 0.0, -0.5, 2.0, F64.nan()),
+  ) fails :share_out_of_range(_)
+}
+
 test "a tolerance that isn't above 0 is refused" {
   expect loot().forecast(
     on_misses([0, 0]),
@@ -369,5 +428,6 @@ test "a counter for another number of tiers is refused as a draw refuses it" {
 test "a refusal says what's wrong" {
   expect "{BadForecast.no_such_tier(2)}" == "there's no tier 2"
   expect "{BadForecast.draws_out_of_range(-1)}" == "a forecast covers 0 to 10000 draws, and not -1"
+  expect "{BadForecast.share_out_of_range(1.0)}" == "a share must be above 0 and below 1, and not 1"
   expect "{BadForecast.tolerance_out_of_range(0.0)}" == "a tolerance must be above 0, and not 0"
 }
