@@ -2,8 +2,9 @@
 
 ## Open questions about the spec
 - **Does the end of a counter's range count toward a countdown?** With no limit, a draw still wins
-  after 2^56 misses, yet a flat chance's countdown has to be none. Here that end only counts once
-  it's within 10,000 draws, where a forecast's chances would show it. Only a damaged counter is.
+  after 2^56 misses, yet a flat chance's countdown has to be none. Here that end only gives a
+  countdown by itself once it's within 10,000 draws, where a forecast's chances would show it. Only
+  a damaged counter gets that near.
 - **How sure must an estimate be of its tolerance?** Here it comes from simulated participants,
   enough that fewer than one question in 100,000 should be further off. A bound with no exceptions
   would take a calculation that grows exponentially with the tiers.

@@ -9,6 +9,7 @@ import bytes { Bytes }
 import json { Json }
 import random { Rng }
 import ./src/chance { Chance, Roll }
+import ./src/forecast { can_miss_until, is_certain_after, is_countdown, odds_rise }
 import ./src/tiers { Counter, Tally, Tiers, is_at_least, next_rolls }
 
 // A draw with no roll uses the run's generator.
@@ -146,6 +147,88 @@ pub fn play_beside_alone(saved: Counter, tier: Size, draws: [Draw], edit rng: Rn
   }
 
   paid + counter.tiers[tier].owed == saved.tiers[tier].owed + alone
+}
+
+// If the countdown says n, one of the next n draws pays that tier or a rarer one, whatever the
+// rolls.
+pub fn play_countdown(tiers: Tiers, saved: Counter, tier: Size, rolls: [List<Roll>]) -> Bool {
+  require tier < saved.tiers.size == tiers.chances.size
+
+  claim succeeds and result
+
+  countdown = tiers.forecast(saved, tier).countdown() else return true
+  if rolls.size < countdown { return true }
+
+  var counter = copy saved
+  for done in 0..countdown {
+    invariant done < countdown
+    invariant has_only_missed(saved, counter, tier, done)
+
+    if tiers.draw_with(edit counter, rolls[done]) is some(paid) and paid <= tier { return true }
+  }
+
+  false
+}
+
+// Whether this tier and the rarer ones have missed all of the draws since the counter was saved.
+spec fn has_only_missed(saved: Counter, now: Counter, tier: Int, draws: Int) -> Bool {
+  tier < now.tiers.size == saved.tiers.size and every at in 0..=tier {
+    now.tiers[at].misses == saved.tiers[at].misses + draws
+      and now.tiers[at].owed == saved.tiers[at].owed
+  }
+}
+
+const worst_roll = 1.0 - F64.epsilon() / 2.0
+
+// No smaller number could be promised, since the worst rolls win nothing that good until the last
+// draw of the countdown. With no countdown, they don't in 10,000 draws.
+pub fn play_short_of_countdown(tiers: Tiers, saved: Counter, tier: Size) -> Bool {
+  require tier < saved.tiers.size == tiers.chances.size
+
+  claim succeeds
+  claim if succeeds and every chance in tiers.chances { odds_rise(chance) } { not result }
+
+  countdown = tiers.forecast(saved, tier).countdown() else 10_001
+  rolls = List<Roll>.filled(tiers.chances.size, worst_roll)
+  var counter = copy saved
+  for done in 0..countdown - 1 {
+    invariant has_only_missed(saved, counter, tier, done)
+
+    if tiers.draw_with(edit counter, rolls) is some(paid) and paid <= tier { return true }
+  }
+
+  false
+}
+
+// The same goes for a single chance.
+pub fn play_countdown_alone(chance: Chance, saved: Size, rolls: [Roll]) -> Bool {
+  claim result
+
+  countdown = chance.forecast(saved).countdown() else return true
+  if rolls.size < countdown { return true }
+
+  var misses = saved
+  for done in 0..countdown {
+    invariant done < countdown and misses == saved + done
+
+    if chance.draw_with(edit misses, rolls[done]) { return true }
+  }
+
+  false
+}
+
+pub fn play_short_of_countdown_alone(chance: Chance, saved: Size) -> Bool {
+  claim if odds_rise(chance) { not result }
+
+  countdown = chance.forecast(saved).countdown() else 10_001
+  var misses = saved
+  for done in 0..countdown - 1 {
+    invariant misses == saved + done
+
+    if chance.draw_with(edit misses, worst_roll) { return true }
+  }
+
+  false
 }
 
 // A record such as a game would keep a counter in.

@@ -1,6 +1,6 @@
 // What one participant's next draws will pay of one tier, given their own counter.
 
-import ./chance { Chance }
+import ./chance { Chance, odds_never_fall }
 import ./payments
 import ./search { first_where }
 import ./shape
@@ -60,30 +60,93 @@ pub fn of_last(
 // The fewest draws that are certain to pay this tier or a rarer one, counting the one that wins.
 // It's none if nothing makes that certain.
 pub fn Forecast.countdown(self) -> Int? {
-  var soonest: Int? = none
-  for tier, tally in @tallies {
-    if tally.owed > 0 { return 1 }
-    draws = draws_to_earn(@chances[tier], tally.misses) else continue
-    soonest = min(soonest else draws, draws)
+  claim is_countdown(result, @chances, @tallies)
+  claim if result is none {
+    every chance in @chances { chance.limit is none }
   }
 
-  soonest
+  if @tallies.any(tally => tally.owed > 0) { return 1 }
+
+  var soonest = Size.largest() + 1
+  for tier, tally in @tallies {
+    invariant 1 <= soonest <= Size.largest() + 1
+    invariant soonest == 1 or every earlier in 0..tier {
+      can_miss_until(@chances[earlier], @tallies[earlier].misses + soonest - 1)
+    }
+
+    invariant (tier == 0 and soonest == Size.largest() + 1) or any earlier in 0..tier {
+      is_certain_after(@chances[earlier], @tallies[earlier].misses + soonest - 1)
+    }
+
+    soonest = min(soonest, first_certain(@chances[tier], tally.misses) - tally.misses + 1)
+  }
+
+  // The end of a counter's range forces a win too, but that's no promise. By itself, it only counts
+  // when it's near enough to show in a forecast's odds.
+  if soonest <= most_draws or @chances.any(is_promised) { soonest } else { none }
 }
 
-// The fewest draws that are certain to earn a win, after this many misses.
-fn draws_to_earn(chance: Chance, misses: Size) -> Int? {
-  due = first_where(misses, Size.largest(), drought => chance.after(drought) == 1.0)
-  draws = due - misses + 1
+// Whether a limit or the climb makes a win certain in the end.
+fn is_promised(chance: Chance) -> Bool {
+  chance.limit is not none or shape.chance_after(chance.shape, chance.start, Size.largest()) == 1.0
+}
 
-  // The end of the counter's range forces a win too, but that's no promise of the chance's own. It
-  // only counts when it's near enough to show in a forecast's odds.
-  is_promised =
-    chance.limit is not none or shape.chance_after(chance.shape, chance.start, due) == 1.0
-  if is_promised or draws <= most_draws { draws } else { none }
+// One of these tiers is certain of a win by the countdown's last draw, and none is any sooner. With
+// no countdown, none is certain in the longest forecast.
+pub spec fn is_countdown(countdown: Int?, chances: [Chance], tallies: [Tally]) -> Bool {
+  uncertain = if countdown is some(draws) { draws - 1 } else { most_draws }
+  chances.size == tallies.size
+    and uncertain >= 0
+    and (countdown is none or any tier in 0..tallies.size {
+      tallies[tier].owed > 0 or is_certain_after(chances[tier], tallies[tier].misses + uncertain)
+    })
+    and (uncertain == 0 or every tier in 0..tallies.size {
+      tallies[tier].owed == 0 and can_miss_until(chances[tier], tallies[tier].misses + uncertain)
+    })
+}
+
+pub spec fn is_certain_after(chance: Chance, misses: Int) -> Bool {
+  0 <= misses <= Size.largest() and chance.after(misses) == 1.0
+}
+
+// Whether a drought can reach this many misses, given that a miss never lowers the odds.
+pub spec fn can_miss_until(chance: Chance, misses: Int) -> Bool {
+  if odds_rise(chance) {
+    misses <= Size.largest() and every fewer in 0..misses { chance.after(fewer) < 1.0 }
+  }
+}
+
+// This always holds, but for a geometric shape that's only tested.
+pub spec fn odds_rise(chance: Chance) -> Bool {
+  every fewer: Size, more: Size {
+    if fewer <= more { shape.powers_rise(chance.shape, fewer, more) }
+  }
+}
+
+// The first number of misses, from this one on, after which a win is certain.
+fn first_certain(chance: Chance, misses: Size) -> Size {
+  claim result >= misses and is_certain_after(chance, result)
+  claim result == misses or can_miss_until(chance, result)
+
+  due = first_where(misses, Size.largest(), drought => chance.after(drought) == 1.0)
+  prove due == Size.largest() or chance.after(due) == 1.0
+  prove due == misses or chance.after(due - 1) != 1.0
+  prove every fewer in 0..due {
+    if due > misses and odds_rise(chance) { chance.after(fewer) < 1.0 }
+  } by {
+    if due > misses and odds_rise(chance) { odds_never_fall(chance, fewer, due - 1) }
+  }
+
+  due
 }
 
 // The chance that this many draws pay this tier or a rarer one at least once. It's calculated.
 pub fn Forecast.or_better(self, draws: Int) -> F64 fails BadForecast {
+  claim fails == not (0 <= draws <= 10_000)
+  claim if succeeds {
+    (result == 1.0) == (@countdown() is some(certain) and draws >= certain)
+  }
+
   check_draws(draws)
   @or_better_by_draw(draws)[draws]
 }
@@ -95,6 +158,11 @@ fn check_draws(draws: Int) fails BadForecast {
 // "Or better" for each number of draws from 0 to `draws`. With nothing owed, the first of these
 // tiers to earn a win is paid at once, so this is the chance that they don't all keep missing.
 fn Forecast.or_better_by_draw(self, draws: Size) -> List<F64> {
+  claim result.size == draws + 1
+  claim every at, chance in result {
+    (chance == 1.0) == (@countdown() is some(certain) and at >= certain)
+  }
+
   countdown = @countdown()
   var chances: List<F64> = [0.0], all_miss = 1.0
   for done in 0..draws {
@@ -111,12 +179,16 @@ fn Forecast.or_better_by_draw(self, draws: Size) -> List<F64> {
 
 // The chance that this many draws pay this tier at least `wins` times.
 pub fn Forecast.chance(self, draws: Int, wins: Int = 1) -> Figure<F64> fails BadForecast {
+  claim fails == not (0 <= draws <= 10_000)
+
   check_draws(draws)
   @figure(@chance_by_draw(draws, wins)[draws])
 }
 
 // How many times this many draws pay this tier, on average.
 pub fn Forecast.expected_wins(self, draws: Int) -> Figure<F64> fails BadForecast {
+  claim fails == not (0 <= draws <= 10_000)
+
   check_draws(draws)
   @figure(@chance_by_wins(draws, _ => {})[1..].sum())
 }
@@ -124,6 +196,8 @@ pub fn Forecast.expected_wins(self, draws: Int) -> Figure<F64> fails BadForecast
 // The fewest draws whose chance of at least `wins` wins reaches this share, or none if 10,000
 // aren't enough.
 pub fn Forecast.budget(self, wins: Int, share: F64) -> Figure<Int?> fails BadForecast {
+  claim fails == not (0.0 < share < 1.0)
+
   if not (0.0 < share < 1.0) { fail :share_out_of_range(share) }
 
   // Most budgets are small, and looking far ahead is slow.

@@ -93,6 +93,11 @@ test "the end of a counter's range only counts once a forecast can see it" {
   expect chance.forecast(Size.largest() - 10_000).countdown() is none
 }
 
+test "a distant limit isn't promised if a rarer counter would run out sooner" {
+  tiers = Tiers.new([Chance.new(0.1, :flat), Chance.new(0.2, :flat, limit: 50_000)])
+  expect tiers.forecast(on_misses([Size.largest() - 20_000, 0]), 1).countdown() == 20_001
+}
+
 test "the unluckiest participant is paid just as the countdown runs out" (seed: u64) {
   game = small_game(seed)
   rolls = List<Roll>.filled(game.counter.tiers.size, unluckiest_roll)

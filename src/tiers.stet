@@ -159,6 +159,10 @@ pub fn Tiers.forecast(
   tier: Int,
   tolerance: F64 = forecast.default_tolerance,
 ) -> Forecast fails WrongCounter | BadForecast {
+  claim succeeds
+    == (counter.tiers.size == @chances.size and 0 <= tier < @chances.size and tolerance > 0.0)
+  claim if counter.tiers.size != @chances.size { fails WrongCounter(_) }
+
   @check_fits(counter)
   if not (0 <= tier < @chances.size) { fail BadForecast.no_such_tier(tier) }
   if not (tolerance > 0.0) { fail BadForecast.tolerance_out_of_range(tolerance) }
