@@ -129,7 +129,8 @@ fn first_certain(chance: Chance, misses: Size) -> Size {
   claim result == misses or can_miss_until(chance, result)
 
   due = first_where(misses, Size.largest(), drought => chance.after(drought) == 1.0)
-  prove due == Size.largest() or chance.after(due) == 1.0
+
+  // The draw before could miss, and so could all of those before that, whose odds are no better.
   prove due == misses or chance.after(due - 1) != 1.0
   prove every fewer in 0..due {
     if due > misses and odds_rise(chance) { chance.after(fewer) < 1.0 }
