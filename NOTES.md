@@ -6,7 +6,7 @@
   countdown by itself once it's within 10,000 draws, where a forecast's chances would show it. Only
   a damaged counter gets that near.
 - **How sure must an estimate be of its tolerance?** Here it comes from simulated participants,
-  enough that fewer than one question in 100,000 should be further off. A bound with no exceptions
+  enough that only about one question in 100,000 is further off. A bound with no exceptions
   would take a calculation that grows exponentially with the tiers.
 
 ## Rules that must always hold
@@ -63,6 +63,6 @@
   numbers of draws, a tier that doesn't exist, a share that isn't above 0 and below 1, and a
   tolerance that isn't above 0. Of a wrong counter and a wrong tier, the counter is refused first.
 - Asking for no wins, or fewer, has a chance of 1 and a budget of 0 draws.
-- An estimated chance is never exactly 1, even where the win is certain.
+- A lower tier's chance of any number of wins above 0 is never exactly 1, even where it's certain.
 - The countdown and "or better" for ten draws take microseconds. Any other question about 100 draws
   among three tiers takes under a second.

@@ -93,6 +93,77 @@ by 0.01 at 0.99, and by 0.05 at 0.9999. So do tiers whose rates are barely above
 it's off by 0.03 for 0.16667 with a limit of 5 beside 0.33334 with a limit of 2. A lower tier's
 `longest` is none, since rarer wins can keep displacing it.
 
+## Forecasts
+
+The rate is a poor answer to "what will my ten draws get me?". At 1.6% it suggests 0.16 wins, but a
+newcomer can expect 0.06, and someone on 70 misses 0.89. A forecast starts from the participant's
+own counter, and never changes it.
+
+```stet
+import games/pity { Chance, Counter, Tally, Tiers }
+
+fn main() {
+  loot = Tiers.new([
+    Chance.new(0.016, :ramp(after: 72, step: 0.06), limit: 89),
+    Chance.new(0.13, :linear, limit: 9),
+  ])
+
+  counter = Counter { tiers: [Tally { misses: 70 }, Tally {}] }
+
+  legendary = loot.forecast(counter, 0)
+  if legendary.countdown() is some(draws) { Console.print("certain within {draws}") }  // 20
+  Console.print("{legendary.expected_wins(10).value.to_fixed(2)} wins in ten draws")  // 0.89
+  if legendary.budget(3, 0.9).value is some(draws) { Console.print("three take {draws}") }  // 166
+
+  epic = loot.forecast(counter, 1)
+  Console.print("epic or better in five draws: {epic.or_better(5).to_fixed(2)}")  // 0.39
+  two = epic.chance(10, wins: 2)
+  about = if two.is_estimate { "about " } else { "" }
+  Console.print("two epics in ten: {about}{two.value.to_fixed(1)}")  // about 0.1
+}
+```
+
+For a single chance, it's `chance.forecast(misses)`.
+
+| Question | Answer |
+|-|-|
+| `chance(draws, wins: 1)` | The chance that those draws pay this tier at least `wins` times |
+| `expected_wins(draws)` | How many times they pay it, on average |
+| `or_better(draws)` | The chance that they pay this tier or a rarer one at least once |
+| `budget(wins, share)` | The fewest draws whose `chance` reaches the share, or none if 10,000 aren't enough |
+| `countdown()` | The fewest draws that are certain to pay this tier or a rarer one, or none |
+
+A win counts on the draw that pays it. So wins that are owed count, one to a draw and rarest first,
+and one that's displaced past the last draw doesn't. `draws` is from 0 to 10,000, and a share is
+above 0 and below 1. Anything else fails with `BadForecast`, as does a tier that doesn't exist. A
+counter with the wrong number of tiers fails with `WrongCounter`.
+
+The countdown is exact. `or_better`, and everything for a single chance or the rarest tier, is
+calculated to within one in a billion. A lower tier's `chance`, `expected_wins` and `budget` are
+estimated from simulated participants, so those three return a `Figure`, with a `value` and
+`is_estimate`. An estimate is within 0.01, for all but about one question in 100,000. For a closer
+one, use `loot.forecast(counter, 1, tolerance: 0.001)`. For expected wins above 1, both bounds are
+shares of the figure. A budget is as good as the chances that it's read from, so a share that's
+nearer to 0 or 1 than their accuracy gets a rough one.
+
+The answers of one forecast agree, estimated or not, and the same question always gets the same
+answer. Only a certain chance is exactly 1, and an estimate of some wins never is. A chance can be
+as high as 0.9999999999999999, so round down if you show one.
+
+| What it costs | 100 draws | 10,000 draws |
+|-|-|-|
+| The countdown and `or_better` | A few µs | Under 1 ms |
+| A single chance, or the rarest tier | Under 1 ms | Up to 2 s and 140 MB |
+| The lowest of two or three tiers | 0.04 s, and 0.6 s at worst | 5 to 8 s |
+| The lowest of 400 tiers | 0.3 s | 25 s |
+
+A budget costs a few times as much as a chance for the draws that it finds, or as one for 100 draws
+if it finds fewer. One that's none takes up to 4 s when calculated, and 12 s among three tiers. A
+tenth of the tolerance takes 100 times as long. An estimate's memory grows with its tiers times its
+draws. The slowest estimates are for a nearly full table and a counter that's owed a great many
+rarer wins, where it takes more participants to keep the tolerance. For 10,000 draws among three
+tiers, that's 30 s with 400 owed, and 7 minutes with 3,400.
+
 ## In a real program
 
 - A `Counter` is two numbers for each tier. Put it in a record of yours that `is Json` or
@@ -119,6 +190,13 @@ if the odds are retuned between draws, so long as the tiers keep their order (pr
   would have won alone from the same rolls.
 - A record that holds a counter reads back the same from JSON and from bytes.
 
+For any counter and tier, or any misses of a single chance (proved.stet):
+- If the countdown says n, one of the next n draws pays that tier or a rarer one, whatever the
+  rolls.
+- No smaller number could be promised, since the worst rolls pay nothing that good any sooner. If
+  the countdown is none, they don't in 10,000 draws. For a geometric shape, this takes as given that
+  a higher power of the factor is no smaller.
+
 For each call:
 - A draw only leaves a win owed if it pays that tier or a rarer one. It refuses a counter exactly
   when that has the wrong number of tiers, and leaves it unchanged.
@@ -134,6 +212,10 @@ For each call:
   rate that's accepted is nearer.
 - `Tiers.new` refuses exactly the lists that are empty, that aren't rarest first, or that have
   several tiers and leave less than one draw in a million to miss.
+- `or_better` is exactly 1 from the countdown on, and never before. A limit on that tier or a rarer
+  one always gives a countdown.
+- A forecast refuses exactly the counters, tiers, draws, shares and tolerances that are out of
+  range. It can't change a counter or a generator, since it's given neither to edit.
 
 The proofs are about calls that return. A draw panics if `draw_with` is given the wrong number of
 rolls or a roll that isn't from 0 to below 1, or if a damaged counter would come to owe more than
@@ -150,5 +232,8 @@ within one part in a million of the target, and the start and the floor are from
 - That calibration always passes its own check.
 - All of `report()`. It's compared with an exact model of three tiers, with queues whose answers are
   known, and with real draws.
+- A forecast's chances, expected wins and budgets, and that they agree with each other. They're
+  compared with an exact model of the real draws, and at 10,000 draws with plain dice.
+- That a climb which reaches 1 more than 10,000 draws away gives a countdown.
 - That `Tiers.draw` gives each tier a separate float from the generator.
 - That counters which this version saved still load.
