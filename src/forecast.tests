@@ -1,4 +1,3 @@
-import arrays
 import random { Rng }
 import ./chance { Roll, UnworkableRate }
 import ./shape { Shape }
@@ -278,9 +277,9 @@ test "a chance that only wins by its limit is forecast with certainty" {
 
 test "the rarest tier's figures are calculated, and are the same as alone" {
   is_alone = each(true, false)
-  [newcomer, veteran] = arrays.map([0, 70], misses => {
+  [newcomer, veteran] = [0, 70].map(misses => {
     if is_alone { legendary().forecast(misses) } else { loot().forecast(on_misses([misses, 0]), 0) }
-  })
+  }) else panic("there are two")
 
   expect is_calculated(newcomer.expected_wins(10), 0.059089)
   expect is_calculated(newcomer.chance(50), 0.256452)
