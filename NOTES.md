@@ -1,39 +1,41 @@
 # Notes
 
 ## Open questions about the spec
-- **Does the end of a counter's range count toward a countdown?** With no limit, a draw still wins
-  after 2^56 misses, yet a flat chance's countdown has to be none. Here that end only gives a
-  countdown by itself once it's within 10,000 draws, where a forecast's chances would show it. Only
-  a damaged counter gets that near.
-- **How sure must an estimate be of its tolerance?** Here it comes from simulated participants,
-  enough that only about one question in 100,000 is further off. A bound with no exceptions
-  would take a calculation that grows exponentially with the tiers.
+- **Should bad luck be able to spoil a certain win?** Luck scales a draw's odds, which would make a
+  chance of 1 into 0.5 at a luck of 0.5. That breaks rules 1 and 2 at a limit, and rule 8 wherever a
+  countdown ends. So here a chance of 1 stays 1 at any luck, whether the limit or the climb made it
+  so. Every lower chance is scaled.
 
 ## Rules that must always hold
 1. I never miss the rarest tier more times in a row than its limit.
 2. Once I've missed a lower tier as often as its limit, every draw gives me that tier or a rarer
    one, until I've had that tier.
 3. A win that a rarer one displaced is never lost, and I'm never paid a win twice.
-4. In the long run, I win each tier as often as was promised.
-5. A miss never makes my odds worse.
+4. In the long run, my ordinary draws win each tier as often as was promised. Lasting luck moves
+   that rate.
+5. A miss never makes my odds worse, at the same luck.
 6. A rate that can't be kept is refused, and the rate that I'm offered in its place is the nearest
    one that works.
-7. The rates and waits that are reported are the ones that the draws really give, as nearly as
+7. The rates and waits that are reported are the ones that ordinary draws really give, as nearly as
    README.md says.
-8. If my countdown says n, I'm paid that tier or a rarer one within n draws, whatever the rolls, and
-   no smaller number could be promised.
-9. A forecast gives the odds that my real draws have. For a single chance, the rarest tier and every
-   "or better", that's to within one in a billion. A lower tier's other figures say that they're
-   estimates, and are within 0.01, or as close as I ask. For expected wins above 1, both are shares
-   of the figure itself.
+8. If my countdown says n, I'm paid that tier or a rarer one within n draws, whatever the rolls and
+   the luck, and no smaller number could be promised.
+9. A forecast gives the odds that my ordinary draws have. For a single chance, the rarest tier and
+   every "or better", that's to within one in a billion. A lower tier's other figures say that
+   they're estimates, and are within 0.01, or as close as I ask, for all but about one in 100,000.
+   For expected wins above 1, both are shares of the figure itself.
 10. Asking for a forecast never changes my counter or my next draw.
 11. A forecast's answers agree, estimated or not. More draws never lower a chance, more wins never
     raise it, and the budget is the first number of draws whose chance reaches the share. No chance
     is exactly 1 unless it's certain, and "or better" is exactly 1 from the countdown on. The same
     question always gets the same answer.
+12. A draw with no luck given, or a luck of 1, is an ordinary draw, with just the odds that the shape
+    and the limit give.
+13. More luck never lowers my chance, and the chance that I'm shown for a luck is the one that my
+    draw has. Among tiers, that's my chance of each tier or a rarer one.
 
 ## Other rules that a user would notice
-- Every displaced win stays owed, whether it was lucky or guaranteed.
+- Every displaced win stays owed, whether it was rolled or guaranteed.
 - A rarer win doesn't use up a lower tier's guarantee. The draw counts as a miss for the lower tier,
   and brings its guarantee one draw closer.
 - The limit counts misses, and not the draw that wins.
@@ -62,7 +64,16 @@
 - A forecast takes any counter that a draw accepts, and from 0 to 10,000 draws. It refuses other
   numbers of draws, a tier that doesn't exist, a share that isn't above 0 and below 1, and a
   tolerance that isn't above 0. Of a wrong counter and a wrong tier, the counter is refused first.
+- With no limit, a draw still wins after 2^56 misses, where a counter's range ends. That only gives
+  a countdown by itself once it's within 10,000 draws.
 - Asking for no wins, or fewer, has a chance of 1 and a budget of 0 draws.
 - A lower tier's chance of any number of wins above 0 is never exactly 1, even where it's certain.
 - The countdown and "or better" for ten draws take microseconds. Any other question about 100 draws
   among three tiers takes under a second.
+- Luck multiplies the chance of one draw, up to 1, and by the same factor for every tier. It's any
+  finite number above 0. Anything else is refused, and leaves the counter and the generator as they
+  were.
+- Nothing about luck is saved. The counter moves as after any draw, and the draw takes the same
+  rolls from the generator.
+- Luck only changes what a draw earns. A win that's owed is paid at any luck.
+- A luck is never refused for taking the tiers' chances past 1 in all. The extra wins stay owed.
