@@ -4,6 +4,7 @@ pub module
 
 import ./src/chance
 import ./src/forecast
+import ./src/luck
 import ./src/report
 import ./src/shape
 import ./src/tiers
@@ -28,6 +29,11 @@ pub type TierReport = report.TierReport
 // What `Tiers.new` and a draw among tiers can fail with.
 pub type BadTiers = tiers.BadTiers
 pub type WrongCounter = tiers.WrongCounter
+
+pub type Luck = luck.Luck
+
+// What `Luck.new` can fail with.
+pub type BadLuck = luck.BadLuck
 
 pub type Forecast = forecast.Forecast
 pub type Figure<T> = forecast.Figure<T>

@@ -2,6 +2,7 @@
 
 import random { Rng }
 import ./forecast { Forecast }
+import ./luck { Luck, ordinary }
 import ./search { first_where }
 import ./shape as shapes { BadShape, Shape }
 import ./tiers { Tally }
@@ -222,18 +223,22 @@ fn Chance.solve_start(self) -> F64 {
 }
 
 // The chance of winning the next draw, after this many misses in a row.
-pub fn Chance.after(self, misses: Size) -> F64 {
-  // The chance is just what the shape says, until the limit makes it certain.
-  claim result
-    == if @is_guaranteed(misses) or misses == Size.largest() {
-      1.0
-    } else {
-      shapes.chance_after(@shape, @start, misses)
-    }
+pub fn Chance.after(self, misses: Size, luck: Luck = ordinary) -> F64 {
+  // An ordinary chance is just what the shape says, until the limit makes it certain.
+  spec plain = if @is_guaranteed(misses) or misses == Size.largest() {
+    1.0
+  } else {
+    shapes.chance_after(@shape, @start, misses)
+  }
+
+  claim if luck.factor == 1.0 { result == plain }
+
+  // Luck scales it, up to 1, but can't spoil a certain win.
+  claim result == if plain == 1.0 { 1.0 } else { min(plain * luck.factor, 1.0) }
 
   // With no limit, the end of the counter's range serves as one, so that it can't overflow.
   if misses >= (@limit else Size.largest()) { return 1.0 }
-  shapes.chance_after(@shape, @start, misses)
+  luck.scale(shapes.chance_after(@shape, @start, misses))
 }
 
 // A miss never makes the odds worse.
@@ -247,12 +252,12 @@ pub proof fn odds_never_fall(chance: Chance, fewer: Size, more: Size) {
 
 // Runs one draw, and returns whether it won. `misses` is all that has to be kept for a participant,
 // and starts at 0.
-pub fn Chance.draw(self, edit misses: Size, edit rng: Rng) -> Bool {
-  claim result == (next_roll(old rng) < @after(old misses))
+pub fn Chance.draw(self, edit misses: Size, edit rng: Rng, luck: Luck = ordinary) -> Bool {
+  claim result == (next_roll(old rng) < @after(old misses, luck))
   claim if @is_guaranteed(old misses) { result }
   claim misses == if result { 0 } else { old misses + 1 }
 
-  @draw_with(edit misses, rng.float())
+  @draw_with(edit misses, rng.float(), luck)
 }
 
 // The roll that `draw` would take from this generator. It's here for claims to name it.
@@ -262,12 +267,12 @@ fn next_roll(rng: Rng) -> F64 {
 }
 
 // The same as `draw`, with a roll from a source of your own.
-pub fn Chance.draw_with(self, edit misses: Size, roll: Roll) -> Bool {
-  claim result == (roll < @after(old misses))
+pub fn Chance.draw_with(self, edit misses: Size, roll: Roll, luck: Luck = ordinary) -> Bool {
+  claim result == (roll < @after(old misses, luck))
   claim if @is_guaranteed(old misses) { result }
   claim misses == if result { 0 } else { old misses + 1 }
 
-  has_won = roll < @after(misses)
+  has_won = roll < @after(misses, luck)
   misses = if has_won { 0 } else { misses + 1 }
   has_won
 }

@@ -1,11 +1,12 @@
 import random { Rng }
+import ./luck { BadLuck }
 
 // The long-run rate, multiplied out one draw at a time.
-fn plain_rate(chance: Chance) -> F64 {
+fn plain_rate(chance: Chance, luck: Luck = ordinary) -> F64 {
   var still_missing = 1.0, mean_wait = 0.0, misses = 0
   while still_missing > 1e-12 {
     mean_wait += still_missing
-    still_missing *= 1.0 - chance.after(misses)
+    still_missing *= 1.0 - chance.after(misses, luck)
     misses += 1
   }
 
@@ -291,4 +292,107 @@ test "multiples that rise in stairs too low to end a stretch keep their rate" {
   (rate, width, rise) = each((1e-3, 8, 1e-5), (1e-4, 16, 3e-5), (1e-4, 64, 1e-5))
   stairs = List.filled_by(40_000, misses => 1.0 + rise * F64(misses / width))
   expect (plain_rate(Chance.new(rate, :multiples(stairs))) / rate).is_near(1.0, 1e-7)
+}
+
+// The figures for luck are given to six places.
+const six_places = 5e-7
+
+fn legendary() -> Chance { Chance.new(0.016, :ramp(after: 72, step: 0.06), limit: 89) }
+
+// Whether a draw wins, and the misses that it leaves.
+fn outcome(chance: Chance, saved: Size, roll: Roll, luck: Luck = ordinary) -> (Bool, Size) {
+  var misses = saved
+  has_won = chance.draw_with(edit misses, roll, luck)
+  (has_won, misses)
+}
+
+test "luck scales a flat chance, up to 1" {
+  dice = Chance.new(0.2, :flat)
+  for (factor, odds, winning, missing) in [(2.0, 0.4, 0.39, 0.41), (0.5, 0.1, 0.09, 0.11)] {
+    expect dice.after(0, Luck(factor)).is_near(odds, six_places)
+    expect outcome(dice, 0, winning, Luck(factor)) == (true, 0)
+    expect outcome(dice, 0, missing, Luck(factor)) == (false, 1)
+  }
+
+  expect dice.after(0, Luck(each(10.0, F64.max_value()))) == 1.0
+  expect outcome(dice, 0, 0.999, Luck(10.0)) == (true, 0)
+}
+
+test "luck scales one draw of a climb, which then goes on as after any other" {
+  chance = Chance.new(0.2, :linear)
+  expect chance.after(3).is_near(0.222816, six_places)
+  expect chance.after(3, Luck(1.5)).is_near(0.334224, six_places)
+  expect outcome(chance, 3, 0.3, Luck(1.5)) == (true, 0)
+  expect chance.after(3, Luck(0.25)).is_near(0.055704, six_places)
+  expect outcome(chance, 3, 0.1, Luck(0.25)) == (false, 4)
+  expect chance.after(4).is_near(0.278520, six_places)
+}
+
+test "luck scales all of a ramp's chance, and not just its start" {
+  chance = legendary()
+  expect chance.after(75).is_near(0.185909, six_places)
+  expect chance.after(75, Luck(2.0)).is_near(0.371818, six_places)
+  expect chance.after(75, Luck(0.5)).is_near(0.092954, six_places)
+}
+
+test "no luck raises a chance of zero" {
+  chance = Chance.new(0.25, :flat, limit: 3)
+  luck = Luck(each(1000.0, F64.max_value()))
+  expect chance.after(0, luck) == 0.0 and outcome(chance, 0, 0.0, luck) == (false, 1)
+}
+
+test "bad luck can't spoil a win that a limit, a climb or the counter's range makes certain" {
+  (chance, due) = each<(Chance, Size)>(
+    (Chance.new(0.3, :flat, limit: 3), 3),
+    (Chance.new(0.3, :flat, limit: 3), 50),
+    (Chance.new(0.2, :linear), 17),
+    (Chance.new(0.2, :linear, limit: 30), 17),
+    (Chance.new(1.0, :flat), 0),
+    (Chance.new(0.2, :flat), Size.largest()),
+  )
+
+  luck = Luck(each(0.999, 0.5, F64.from_bits(1)))
+  expect chance.forecast(due).countdown() == 1
+  expect chance.after(due, luck) == 1.0 and outcome(chance, due, worst_roll, luck) == (true, 0)
+}
+
+test "bad luck scales the last chance that isn't certain" {
+  expect Chance.new(0.2, :linear).after(16, Luck(0.5)).is_near(0.473484, six_places)
+}
+
+test "a lucky draw takes one float, and wins if that's below the chance that's shown" (seed: u64) {
+  chance = Chance.new(0.2, :linear, limit: 6)
+  var rng = random.new(seed), twin = random.new(seed), misses: Size = 0
+  for _ in 0..10 {
+    for factor in [1e-9, 0.5, 1.0, 3.0, 1e9] {
+      shown = chance.after(misses, Luck(factor))
+      expect chance.draw(edit misses, edit rng, Luck(factor)) == (twin.float() < shown)
+    }
+  }
+
+  expect rng.next() == twin.next()
+}
+
+test "a refused luck leaves the misses and the generator as they were" {
+  factor = each(0.0, -1.0, F64.infinity(), F64.nan())
+  chance = Chance.new(0.2)
+  var misses: Size = 3, rng = random.new(1), twin = random.new(1), refusals = 0
+  _ = chance.draw(edit misses, edit rng, Luck(factor)) catch BadLuck(_) { refusals += 1 }
+  _ = chance.draw_with(edit misses, 0.0, Luck(factor)) catch BadLuck(_) { refusals += 1 }
+  expect refusals == 2 and misses == 3 and rng.next() == twin.next()
+}
+
+test "lasting luck moves the long-run rate, though not in proportion" {
+  (chance, rate) = each(
+    (Chance.new(0.2, :flat), 0.4),
+    (Chance.new(0.13, :linear, limit: 9), 0.161917),
+    (legendary(), 0.019822),
+  )
+
+  double = Luck(2.0)
+  expect plain_rate(chance, double).is_near(rate, six_places)
+
+  var rng = random.new(1), misses: Size = 0, wins = 0
+  for _ in 0..1_000_000 { wins += Int(chance.draw(edit misses, edit rng, double)) }
+  expect (F64(wins) / 1e6).is_near(rate, rate * 0.02)
 }
