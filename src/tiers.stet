@@ -7,6 +7,7 @@
 import random { Rng }
 import ./chance { Chance, Roll, rate_tolerance }
 import ./forecast { BadForecast, Forecast }
+import ./luck { Luck, ordinary }
 import ./report { TierReport }
 
 // A tier is known by its position, and 0 is the rarest.
@@ -96,8 +97,10 @@ pub fn Tiers.new_counter(self) -> Counter {
   Counter { tiers: List.filled(@chances.size, Tally {}) }
 }
 
-// Runs one draw, and returns the tier that it pays, or none for a miss.
-pub fn Tiers.draw(self, edit counter: Counter, edit rng: Rng) -> Size? fails WrongCounter {
+// Runs one draw, and returns the tier that it pays, or none for a miss. The luck goes for every
+// tier's roll.
+pub fn Tiers.draw(self, edit counter: Counter, edit rng: Rng, luck: Luck = ordinary) -> Size?
+    fails WrongCounter {
   claim fails == (old counter.tiers.size != @chances.size)
   claim if succeeds {
     @keeps_guarantees(old counter, counter, result)
@@ -106,11 +109,11 @@ pub fn Tiers.draw(self, edit counter: Counter, edit rng: Rng) -> Size? fails Wro
   }
 
   claim if succeeds {
-    @settles(old counter, next_rolls(self, old rng), counter, result)
+    @settles(old counter, next_rolls(self, old rng), luck, counter, result)
   }
 
   rolls = roll_each(@chances.size, edit rng)
-  @draw_with(edit counter, rolls)
+  @draw_with(edit counter, rolls, luck)
 }
 
 fn roll_each(tiers: Size, edit rng: Rng) -> List<Roll> {
@@ -124,7 +127,8 @@ pub fn next_rolls(tiers: Tiers, rng: Rng) -> List<Roll> {
 }
 
 // The same as `draw`, with independent rolls from a source of your own.
-pub fn Tiers.draw_with(self, edit counter: Counter, rolls: [Roll]) -> Size? fails WrongCounter {
+pub fn Tiers.draw_with(self, edit counter: Counter, rolls: [Roll], luck: Luck = ordinary) -> Size?
+    fails WrongCounter {
   require rolls.size == @chances.size, "each tier needs one roll"
 
   claim fails == (old counter.tiers.size != @chances.size)
@@ -134,12 +138,12 @@ pub fn Tiers.draw_with(self, edit counter: Counter, rolls: [Roll]) -> Size? fail
     counter == old counter
   }
 
-  claim if succeeds { @settles(old counter, rolls, counter, result) }
+  claim if succeeds { @settles(old counter, rolls, luck, counter, result) }
 
   @check_fits(counter)
   for tier, chance in @chances {
     edit tally = counter.tiers[tier]
-    if chance.draw_with(edit tally.misses, rolls[tier]) { tally.owed += 1 }
+    if chance.draw_with(edit tally.misses, rolls[tier], luck) { tally.owed += 1 }
   }
 
   pay_rarest(edit counter)
@@ -187,13 +191,14 @@ fn pay_rarest(edit counter: Counter) -> Size? {
 // Whether a draw paid this tier or a rarer one.
 pub spec fn is_at_least(paid: Size?, tier: Int) -> Bool { paid is some(rarity) and rarity <= tier }
 
-// All that a draw does with these rolls. Each tier earns a win exactly when it would have won
-// alone, only paying it clears the debt, and a win is only left owed if that tier or a rarer one is
-// paid.
+// All that a draw does with these rolls and this luck. Each tier earns a win exactly when it would
+// have won alone, only paying it clears the debt, and a win is only left owed if that tier or a
+// rarer one is paid.
 pub spec fn Tiers.settles(
   self,
   before: Counter,
   rolls: [Roll],
+  luck: Luck,
   after: Counter,
   paid: Size?,
 ) -> Bool {
@@ -201,15 +206,15 @@ pub spec fn Tiers.settles(
     and every tier, chance in @chances {
       was = before.tiers[tier]
       now = after.tiers[tier]
-      has_earned = rolls[tier] < chance.after(was.misses)
+      has_earned = rolls[tier] < chance.after(was.misses, luck)
       now.misses == (if has_earned { 0 } else { was.misses + 1 })
         and now.owed == was.owed + Int(has_earned) - Int(paid == tier)
         and (now.owed == 0 or is_at_least(paid, tier))
     }
 }
 
-// What the guarantees need of one draw, whatever its rolls. A tier that's owed a win or has reached
-// its limit is paid or displaced, and a tier that isn't paid loses no ground.
+// What the guarantees need of one draw, whatever its rolls and luck. A tier that's owed a win or
+// has reached its limit is paid or displaced, and a tier that isn't paid loses no ground.
 pub spec fn Tiers.keeps_guarantees(self, before: Counter, after: Counter, paid: Size?) -> Bool {
   before.tiers.size == after.tiers.size == @chances.size
     and (paid is none or is_at_least(paid, @chances.size - 1))

@@ -2,6 +2,7 @@ import bytes { Bytes }
 import codec
 import json { Json }
 import random
+import ./luck { BadLuck }
 
 const best_roll = 0.0
 const worst_roll = 1.0 - F64.epsilon() / 2.0
@@ -174,4 +175,69 @@ test "a refusal says what's wrong" {
 
   expect "{WrongCounter { expected_tiers: 2, found_tiers: 3 }}"
     == "the counter has 3 tiers instead of 2"
+}
+
+fn loot() -> Tiers {
+  Tiers.new([
+    Chance.new(0.016, :ramp(after: 72, step: 0.06), limit: 89),
+    Chance.new(0.13, :linear, limit: 9),
+  ])
+}
+
+fn on_misses(legendary: Size, epic: Size) -> Counter {
+  Counter { tiers: [Tally { misses: legendary }, Tally { misses: epic }] }
+}
+
+test "one luck goes for every tier" {
+  tiers = loot()
+  var counter = on_misses(75, 4)
+  expect tiers.draw_with(edit counter, [0.3, 0.15]) is none and counter == on_misses(76, 5)
+
+  counter = on_misses(75, 4)
+  expect tiers.draw_with(edit counter, [0.1, 0.04], Luck(0.5)) == 1 and counter == on_misses(76, 0)
+
+  counter = on_misses(75, 4)
+  expect tiers.draw_with(edit counter, [0.3, 0.15], Luck(2.0)) == 0
+  expect counter.tiers == [Tally {}, Tally { owed: 1 }]
+  expect tiers.draw_with(edit counter, [0.9, 0.9]) == 1
+}
+
+test "a luck of 1 changes nothing, and no luck changes what's taken from the generator" {
+  tiers = loot()
+  (seed, factor) = (each(1, 2027), each(1.0, 3.0, 0.25))
+  var plain = tiers.new_counter(), plain_rng = random.new(seed)
+  var lucky = tiers.new_counter(), lucky_rng = random.new(seed)
+  plain_draws = List.filled_by(1000, _ => (tiers.draw(edit plain, edit plain_rng), copy plain))
+  lucky_draws =
+    List.filled_by(1000, _ => (tiers.draw(edit lucky, edit lucky_rng, Luck(factor)), copy lucky))
+
+  expect (plain_draws == lucky_draws) == (factor == 1.0)
+  expect plain_rng.next() == lucky_rng.next()
+}
+
+test "a refused luck leaves the counter and the generator as they were" {
+  factor = each(0.0, -1.0, F64.infinity(), F64.nan())
+  tiers = loot()
+  var counter = on_misses(75, 4), rng = random.new(1), twin = random.new(1), refusals = 0
+  _ = tiers.draw(edit counter, edit rng, Luck(factor)) catch BadLuck(_) { refusals += 1 }
+  _ = tiers.draw_with(edit counter, [0.0, 0.0], Luck(factor)) catch BadLuck(_) { refusals += 1 }
+  expect refusals == 2 and counter == on_misses(75, 4) and rng.next() == twin.next()
+}
+
+test "the worst luck keeps every guarantee, and pays what's owed" {
+  tiers = loot()
+  cursed = Luck(F64.from_bits(1))
+  var counter = on_misses(89, 9)
+  expect List.filled_by(3, _ => tiers.draw_with(edit counter, [worst_roll, worst_roll], cursed))
+    == [0, 1, none]
+}
+
+test "wins that pile up while luck overfills a table are all paid afterward" {
+  tiers = flat_tiers([0.2, 0.4])
+  var counter = tiers.new_counter(), rng = random.new(1)
+  for _ in 0..1000 { expect tiers.draw(edit counter, edit rng, Luck(10.0)) == 0 }
+
+  var paid = 0
+  while tiers.draw_with(edit counter, [worst_roll, worst_roll]) == 1 { paid += 1 }
+  expect paid == 1000
 }
