@@ -2,18 +2,20 @@
 // code, and its claims are worded in terms of what that participant sees. Nothing imports this
 // file.
 //
-// A run starts from any saved counter, of which a newcomer's is one, and each of its draws may use
-// odds that have been retuned since the last.
+// A run starts from any saved counter, of which a newcomer's is one, and each of its draws has its
+// own luck, and may use odds that have been retuned since the last.
 
 import bytes { Bytes }
 import json { Json }
 import random { Rng }
-import ./src/chance { Chance, Roll }
+import ./src/chance { Chance, Roll, odds_never_fall }
 import ./src/forecast { can_miss_until, is_certain_after, is_countdown, odds_rise }
+import ./src/luck { Luck, scale_keeps_order }
+import ./src/shape { powers_rise }
 import ./src/tiers { Counter, Tally, Tiers, is_at_least, next_rolls }
 
 // A draw with no roll uses the run's generator.
-pub data LoneDraw { chance: Chance, roll: Roll? }
+pub data LoneDraw { chance: Chance, roll: Roll?, luck: Luck }
 
 // A chance never misses more times in a row than its limit, counting the misses that were saved.
 pub fn play_alone(saved: Size, draws: [LoneDraw], edit rng: Rng) -> List<Bool> {
@@ -30,8 +32,8 @@ pub fn play_alone(saved: Size, draws: [LoneDraw], edit rng: Rng) -> List<Bool> {
     invariant misses == saved + done or (misses < done and wins[done - misses - 1])
 
     wins.push(match draw.roll {
-      some(roll) => draw.chance.draw_with(edit misses, roll)
-      none => draw.chance.draw(edit misses, edit rng)
+      some(roll) => draw.chance.draw_with(edit misses, roll, draw.luck)
+      none => draw.chance.draw(edit misses, edit rng, draw.luck)
     })
   }
 
@@ -39,12 +41,12 @@ pub fn play_alone(saved: Size, draws: [LoneDraw], edit rng: Rng) -> List<Bool> {
 }
 
 // A draw with no rolls uses the run's generator.
-pub data Draw { tiers: Tiers, rolls: List<Roll>? }
+pub data Draw { tiers: Tiers, rolls: List<Roll>?, luck: Luck }
 
 fn Draw.play(self, edit counter: Counter, edit rng: Rng) -> Size? {
   match @rolls {
-    some(rolls) => @tiers.draw_with(edit counter, rolls)
-    none => @tiers.draw(edit counter, edit rng)
+    some(rolls) => @tiers.draw_with(edit counter, rolls, @luck)
+    none => @tiers.draw(edit counter, edit rng, @luck)
   }
 }
 
@@ -127,7 +129,8 @@ spec fn is_served_from(paid: [Size?], tier: Int, from: Int) -> Bool {
 }
 
 // What a tier has been paid and is still owed is just what it was owed before, and what it would
-// have won from the same rolls if there had been no other tiers. So no win is lost or paid twice.
+// have won from the same rolls and luck if there had been no other tiers. So no win is lost or paid
+// twice.
 pub fn play_beside_alone(saved: Counter, tier: Size, draws: [Draw], edit rng: Rng) -> Bool {
   require tier < saved.tiers.size, all_fit(draws, saved)
 
@@ -143,28 +146,34 @@ pub fn play_beside_alone(saved: Counter, tier: Size, draws: [Draw], edit rng: Rn
 
     rolls = draw.rolls else next_rolls(draw.tiers, rng)
     if draw.play(edit counter, edit rng) == tier { paid += 1 }
-    if draw.tiers.chances[tier].draw_with(edit misses, rolls[tier]) { alone += 1 }
+    if draw.tiers.chances[tier].draw_with(edit misses, rolls[tier], draw.luck) { alone += 1 }
   }
 
   paid + counter.tiers[tier].owed == saved.tiers[tier].owed + alone
 }
 
 // If the countdown says n, one of the next n draws pays that tier or a rarer one, whatever the
-// rolls.
-pub fn play_countdown(tiers: Tiers, saved: Counter, tier: Size, rolls: [List<Roll>]) -> Bool {
+// rolls and the luck.
+pub fn play_countdown(
+  tiers: Tiers,
+  saved: Counter,
+  tier: Size,
+  draws: [(List<Roll>, Luck)],
+) -> Bool {
   require tier < saved.tiers.size == tiers.chances.size
 
   claim succeeds and result
 
   countdown = tiers.forecast(saved, tier).countdown() else return true
-  if rolls.size < countdown { return true }
+  if draws.size < countdown { return true }
 
   var counter = copy saved
   for done in 0..countdown {
     invariant done < countdown
     invariant has_only_missed(saved, counter, tier, done)
 
-    if tiers.draw_with(edit counter, rolls[done]) is some(paid) and paid <= tier { return true }
+    (rolls, luck) = draws[done]
+    if tiers.draw_with(edit counter, rolls, luck) is some(paid) and paid <= tier { return true }
   }
 
   false
@@ -180,8 +189,8 @@ spec fn has_only_missed(saved: Counter, now: Counter, tier: Int, draws: Int) -> 
 
 const worst_roll = 1.0 - F64.epsilon() / 2.0
 
-// No smaller number could be promised, since the worst rolls win nothing that good until the last
-// draw of the countdown. With no countdown, they don't in 10,000 draws.
+// No smaller number could be promised, since the worst rolls of ordinary draws win nothing that
+// good until the last draw of the countdown. With no countdown, they don't in 10,000 draws.
 pub fn play_short_of_countdown(tiers: Tiers, saved: Counter, tier: Size) -> Bool {
   require tier < saved.tiers.size == tiers.chances.size
 
@@ -201,17 +210,18 @@ pub fn play_short_of_countdown(tiers: Tiers, saved: Counter, tier: Size) -> Bool
 }
 
 // The same goes for a single chance.
-pub fn play_countdown_alone(chance: Chance, saved: Size, rolls: [Roll]) -> Bool {
+pub fn play_countdown_alone(chance: Chance, saved: Size, draws: [(Roll, Luck)]) -> Bool {
   claim result
 
   countdown = chance.forecast(saved).countdown() else return true
-  if rolls.size < countdown { return true }
+  if draws.size < countdown { return true }
 
   var misses = saved
   for done in 0..countdown {
     invariant done < countdown and misses == saved + done
 
-    if chance.draw_with(edit misses, rolls[done]) { return true }
+    (roll, luck) = draws[done]
+    if chance.draw_with(edit misses, roll, luck) { return true }
   }
 
   false
@@ -229,6 +239,16 @@ pub fn play_short_of_countdown_alone(chance: Chance, saved: Size) -> Bool {
   }
 
   false
+}
+
+// A miss never makes the odds worse at the same luck, as it doesn't with none.
+pub proof fn lucky_odds_never_fall(chance: Chance, fewer: Size, more: Size, luck: Luck) {
+  require fewer <= more, powers_rise(chance.shape, fewer, more)
+
+  claim chance.after(fewer, luck) <= chance.after(more, luck)
+
+  odds_never_fall(chance, fewer, more)
+  scale_keeps_order(chance.after(fewer), chance.after(more), luck)
 }
 
 // A record such as a game would keep a counter in.

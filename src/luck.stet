@@ -32,3 +32,11 @@ pub fn Luck.scale(self, chance: F64) -> F64 {
   scaled = chance * @factor
   if chance < 1.0 and scaled < 1.0 { scaled } else { 1.0 }
 }
+
+pub proof fn scale_keeps_order(low: F64, high: F64, luck: Luck) {
+  require 0.0 <= low <= high <= 1.0
+
+  claim luck.scale(low) <= luck.scale(high)
+
+  prove low * luck.factor <= high * luck.factor
+}
