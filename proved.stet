@@ -10,7 +10,7 @@ import json { Json }
 import random { Rng }
 import ./src/chance { Chance, Roll, odds_never_fall }
 import ./src/forecast { can_miss_until, is_certain_after, is_countdown, odds_rise }
-import ./src/luck { Luck, scale_keeps_order }
+import ./src/luck { Luck, more_luck_scales_higher, scale_keeps_order }
 import ./src/shape { powers_rise }
 import ./src/tiers { Counter, Tally, Tiers, is_at_least, next_rolls }
 
@@ -249,6 +249,62 @@ pub proof fn lucky_odds_never_fall(chance: Chance, fewer: Size, more: Size, luck
 
   odds_never_fall(chance, fewer, more)
   scale_keeps_order(chance.after(fewer), chance.after(more), luck)
+}
+
+// More luck never lowers a chance.
+pub proof fn more_luck_never_hurts(chance: Chance, misses: Size, less: Luck, more: Luck) {
+  // The prover has to be told that a geometric shape's power isn't negative.
+  require less.factor <= more.factor, powers_rise(chance.shape, misses, misses)
+
+  claim chance.after(misses, less) <= chance.after(misses, more) <= 1.0
+
+  odds_never_fall(chance, misses, misses)
+  more_luck_scales_higher(chance.after(misses), less, more)
+}
+
+// Among tiers, more luck can displace a win. But from the same counter and rolls, it pays a tier
+// that's at least as rare.
+pub fn play_luckier(tiers: Tiers, saved: Counter, rolls: [Roll], less: Luck, more: Luck) -> Bool {
+  require saved.tiers.size == tiers.chances.size, less.factor <= more.factor
+
+  claim succeeds
+  claim if succeeds and every chance in tiers.chances { odds_rise(chance) } { result }
+
+  var counter = copy saved, luckier = copy saved
+  paid = tiers.draw_with(edit counter, rolls, less) else return true
+  spec chance = tiers.chances[paid]
+  spec misses = saved.tiers[paid].misses
+  prove if odds_rise(chance) { chance.after(misses, less) <= chance.after(misses, more) } by {
+    more_luck_never_hurts(chance, misses, less, more)
+  }
+
+  tiers.draw_with(edit luckier, rolls, more) is some(tier) and tier <= paid
+}
+
+// A draw that's given no luck is the same as one at a luck of 1.
+pub fn play_without_luck(tiers: Tiers, saved: Counter, rolls: List<Roll>?, rng: Rng) -> Bool {
+  require saved.tiers.size == tiers.chances.size
+
+  claim succeeds and result
+
+  var counter = copy saved, own_rng = copy rng, twin = copy saved, twin_rng = copy rng
+  paid = match rolls {
+    some(given) => tiers.draw_with(edit counter, given)
+    none => tiers.draw(edit counter, edit own_rng)
+  }
+
+  paid == Draw { tiers, rolls, luck: Luck(1.0) }.play(edit twin, edit twin_rng) and counter == twin
+}
+
+// The same goes for a single chance, and for the odds that it shows.
+pub fn play_alone_without_luck(chance: Chance, saved: Size, roll: Roll, rng: Rng) -> Bool {
+  claim succeeds and result
+
+  odds = chance.after(saved, Luck(1.0))
+  var given = saved, generated = saved, own_rng = copy rng, twin_rng = copy rng
+  chance.after(saved) == odds
+    and chance.draw_with(edit given, roll) == (roll < odds)
+    and chance.draw(edit generated, edit own_rng) == (twin_rng.float() < odds)
 }
 
 // A record such as a game would keep a counter in.

@@ -40,3 +40,11 @@ pub proof fn scale_keeps_order(low: F64, high: F64, luck: Luck) {
 
   prove low * luck.factor <= high * luck.factor
 }
+
+pub proof fn more_luck_scales_higher(chance: F64, less: Luck, more: Luck) {
+  require 0.0 <= chance <= 1.0, less.factor <= more.factor
+
+  claim less.scale(chance) <= more.scale(chance)
+
+  prove chance * less.factor <= chance * more.factor
+}
