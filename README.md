@@ -80,7 +80,7 @@ fn main() {
 ```
 
 A draw pays at most one tier. When several win together the rarest is paid, and the others stay owed
-until a draw that pays nothing rarer. That goes for lucky wins as well as guaranteed ones, so every
+until a draw that pays nothing rarer. That goes for rolled wins as well as guaranteed ones, so every
 tier keeps its own rate. The rates must add up to less than 1: leave your commonest prize out, and
 give it for a miss.
 
@@ -92,6 +92,47 @@ says little about waits that are rarer than one in ten thousand. A crowded table
 by 0.01 at 0.99, and by 0.05 at 0.9999. So do tiers whose rates are barely above their limits' own:
 it's off by 0.03 for 0.16667 with a limit of 5 beside 0.33334 with a limit of 2. A lower tier's
 `longest` is none, since rarer wins can keep displacing it.
+
+## Luck
+
+For a double-odds weekend, a lucky charm or a free draw at half the odds, give the draw a `Luck`. It
+multiplies the chance of that one draw, up to 1.
+
+```stet
+import games/pity { Chance, Luck }
+import random
+
+fn main() {
+  legendary = Chance.new(0.016, :ramp(after: 72, step: 0.06), limit: 89)
+  charm = Luck.new(2.0)
+
+  var rng = random.new(Random.bytes(8).load_le64(0))
+  var misses: Size = 75
+  Console.print("usually {legendary.after(misses).to_fixed(3)}")  // 0.186
+  Console.print("with the charm {legendary.after(misses, luck: charm).to_fixed(3)}")  // 0.372
+  Console.print(if legendary.draw(edit misses, edit rng, luck: charm) { "win" } else { "miss" })
+}
+```
+
+`draw_with` takes a luck too, and so do both draws of `Tiers`, where it goes for every tier. Luck is
+any finite number above 0. For anything else `Luck.new` fails with `BadLuck`, so there's no draw.
+Nothing about luck is saved: the counter moves as after any draw, and the draw takes the same rolls.
+
+A chance of 0 stays 0, and a chance of 1 stays 1. So bad luck never breaks a limit or a countdown,
+and doesn't hold up a win that's owed.
+
+**Lasting luck moves the long-run rate, though not in proportion,** since a win that comes sooner
+also cuts the climb short. Rates, reports and a forecast's chances, expected wins and budgets take
+no luck, and describe ordinary draws.
+
+| Chance | Its rate | With a luck of 2 on every draw |
+|-|-|-|
+| Flat, with no limit | 0.2 | 0.4 |
+| Epic above, alone | 0.13 | 0.161917 |
+| Legendary above, alone | 0.016 | 0.019822 |
+
+Lasting luck can also take several tiers' rates past 1 in all. The lower tiers' wins then pile up as
+owed, and go on being paid after the luck ends. A large debt makes some forecasts slow.
 
 ## Forecasts
 
@@ -180,29 +221,36 @@ tiers, that's 30 s with 400 owed, and 7 minutes with 3,400.
 
 ## What's proved
 
-For any number of draws by `draw` or `draw_with`, with any rolls, from any saved counter, and even
-if the odds are retuned between draws, so long as the tiers keep their order (proved.stet):
+For any number of draws by `draw` or `draw_with`, with any rolls and any luck, from any saved
+counter, and even if the odds are retuned between draws, so long as the tiers keep their order
+(proved.stet):
 - A single chance, or the first of several tiers, never misses again once it has missed as often as
   its limit. The saved misses count, and the limit is the one in force at that draw.
 - Once a lower tier has missed as often as its limit, every draw pays it or a rarer tier, until it
   has been paid. The same goes for a win that was owed when the counter was saved.
 - What a tier has been paid and is still owed is exactly what it was owed at first, plus what it
-  would have won alone from the same rolls.
+  would have won alone from the same rolls and luck.
 - A record that holds a counter reads back the same from JSON and from bytes.
 
 For any counter and tier, or any misses of a single chance (proved.stet):
 - If the countdown says n, one of the next n draws pays that tier or a rarer one, whatever the
-  rolls.
-- No smaller number could be promised, since the worst rolls pay nothing that good any sooner. If
-  the countdown is none, they don't in 10,000 draws. For a geometric shape, this takes as given that
-  a higher power of the factor is no smaller.
+  rolls and the luck.
+- No smaller number could be promised, since the worst rolls of ordinary draws pay nothing that good
+  any sooner. If the countdown is none, they don't in 10,000 draws. For a geometric shape, this
+  takes as given that a higher power of the factor is no smaller.
 
 For each call:
 - A draw only leaves a win owed if it pays that tier or a rarer one. It refuses a counter exactly
   when that has the wrong number of tiers, and leaves it unchanged.
-- `after` gives just what the table of shapes says, and 1 from the limit on.
-- A miss never lowers `after`. For a geometric shape, the proof takes as given that a higher power
-  of the factor is no smaller, which is only tested.
+- With no luck, `after` gives just what the table of shapes says, and 1 from the limit on. A luck
+  multiplies that, up to 1, and leaves a chance of 1 as it is.
+- A draw wins, or a tier earns a win, exactly when its roll is below `after` at that draw's luck.
+- A luck of 1 gives the same chance and the same outcome as no luck.
+- A miss never lowers `after` at the same luck, and nor does more luck. Among tiers, more luck pays
+  a tier that's at least as rare, from the same counter and rolls. For a geometric shape, these take
+  as given that the factor's powers are at least 1 and never fall, which is only tested.
+- `Luck.new` refuses exactly the factors that aren't finite and above 0. It's given no counter or
+  generator to change.
 - `Chance.new` refuses a bad shape, NaN, a rate above 1 and a rate below the floor, each with its
   own refusal, and nothing else. The floor is the highest of 1 / (limit + 1), one in a billion, and
   the rate that's calculated for the shape from the smallest start. `obstacle` says which.
@@ -235,5 +283,6 @@ within one part in a million of the target, and the start and the floor are from
 - A forecast's chances, expected wins and budgets, and that they agree with each other. They're
   compared with an exact model of the real draws, and at 10,000 draws with plain dice.
 - That a climb which reaches 1 more than 10,000 draws away gives a countdown.
-- That `Tiers.draw` gives each tier a separate float from the generator.
+- That `Tiers.draw` gives each tier a separate float from the generator, and that a draw takes no
+  more from it at any luck.
 - That counters which this version saved still load.
