@@ -29,8 +29,8 @@
     raise it, and the budget is the first number of draws whose chance reaches the share. No chance
     is exactly 1 unless it's certain, and "or better" is exactly 1 from the countdown on. The same
     question always gets the same answer.
-12. A draw with no luck given, or a luck of 1, is an ordinary draw, with just the odds that the shape
-    and the limit give.
+12. A draw with no luck given, or a luck of 1, is an ordinary draw, with just the odds that the
+    shape and the limit give.
 13. More luck never lowers my chance, and the chance that I'm shown for a luck is the one that my
     draw has. Among tiers, that's my chance of each tier or a rarer one.
 
