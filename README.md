@@ -221,34 +221,32 @@ tiers, that's 30 s with 400 owed, and 7 minutes with 3,400.
 
 ## What's proved
 
-For any number of draws by `draw` or `draw_with`, with any rolls and any luck, from any saved
-counter, and even if the odds are retuned between draws, so long as the tiers keep their order
-(proved.stet):
-- A single chance, or the first of several tiers, never misses again once it has missed as often as
-  its limit. The saved misses count, and the limit is the one in force at that draw.
+These hold for any number of draws, with any rolls and any luck, from any saved counter
+(proved.stet). The odds may be retuned between draws, if the tiers keep their number and order.
+- Once a single chance, or the rarest tier, has missed as many times in a row as its limit, the next
+  draw wins it. The saved misses count, and the limit is the one in force at that draw.
 - Once a lower tier has missed as often as its limit, every draw pays it or a rarer tier, until it
-  has been paid. The same goes for a win that was owed when the counter was saved.
-- What a tier has been paid and is still owed is exactly what it was owed at first, plus what it
-  would have won alone from the same rolls and luck.
-- A record that holds a counter reads back the same from JSON and from bytes.
+  has been paid. The same goes for a win that was owed when the counter was saved. Nothing says how
+  soon that is, and lasting luck can keep the rarer tiers winning for good.
+- No win is lost or paid twice. Each one that a tier was owed at first, or would have won alone from
+  the same rolls and luck, has been paid or is still owed, and there are no others.
+- A counter reads back the same from JSON and from bytes.
 
-For any counter and tier, or any misses of a single chance (proved.stet):
+These hold for any countdown, so long as the odds aren't retuned before it ends (proved.stet):
 - If the countdown says n, one of the next n draws pays that tier or a rarer one, whatever the
   rolls and the luck.
 - No smaller number could be promised, since the worst rolls of ordinary draws pay nothing that good
-  any sooner. If the countdown is none, they don't in 10,000 draws. For a geometric shape, this
-  takes as given that a higher power of the factor is no smaller.
+  any sooner. If the countdown is none, they don't in 10,000 draws. †
 
 For each call:
 - A draw only leaves a win owed if it pays that tier or a rarer one. It refuses a counter exactly
-  when that has the wrong number of tiers, and leaves it unchanged.
+  when that has the wrong number of tiers, and leaves it unchanged, though the generator moves on.
 - With no luck, `after` gives just what the table of shapes says, and 1 from the limit on. A luck
   multiplies that, up to 1, and leaves a chance of 1 as it is.
 - A draw wins, or a tier earns a win, exactly when its roll is below `after` at that draw's luck.
 - A luck of 1 gives the same chance and the same outcome as no luck.
 - A miss never lowers `after` at the same luck, and nor does more luck. Among tiers, more luck pays
-  a tier that's at least as rare, from the same counter and rolls. For a geometric shape, these take
-  as given that the factor's powers are at least 1 and never fall, which is only tested.
+  a tier that's at least as rare, from the same counter and rolls. †
 - `Luck.new` refuses exactly the factors that aren't finite and above 0. It's given no counter or
   generator to change.
 - `Chance.new` refuses a bad shape, NaN, a rate above 1 and a rate below the floor, each with its
@@ -265,6 +263,9 @@ For each call:
 - A forecast refuses exactly the counters, tiers, draws, shares and tolerances that are out of
   range. It can't change a counter or a generator, since it's given neither to edit.
 
+† For a geometric shape, this relies on the factor's computed powers being at least 1 and never
+falling, which is only tested.
+
 The proofs are about calls that return. A draw panics if `draw_with` is given the wrong number of
 rolls or a roll that isn't from 0 to below 1, or if a damaged counter would come to owe more than
 2^56 wins.
@@ -273,15 +274,16 @@ rolls or a roll that isn't from 0 to below 1, or if a damaged counter would come
 within one part in a million of the target, and the start and the floor are from 0 to 1.
 
 **Only tested:**
-- That the calculated rates and waits are the ones that draws really give. So the long-run rate is
-  only tested, and so is the floor that a shape sets, and with it that no start could give a nearer
-  rate than the one that's offered. The tests compare with published tables, with sums taken one
-  draw at a time, and with long runs of real draws.
+- That draws keep the promised long-run rate, and have the waits that are calculated. The tests
+  compare with published tables, with sums taken one draw at a time, and with long runs of real
+  draws.
+- That the floor which is calculated for a shape is right, so that no start could give a nearer rate
+  than the one that's offered.
 - That calibration always passes its own check.
 - All of `report()`. It's compared with an exact model of three tiers, with queues whose answers are
   known, and with real draws.
-- A forecast's chances, expected wins and budgets, and that they agree with each other. They're
-  compared with an exact model of the real draws, and at 10,000 draws with plain dice.
+- A forecast's chances, expected wins and budgets, any `or_better` below 1, and that they all agree.
+  They're compared with an exact model of the real draws, and at 10,000 draws with plain dice.
 - That a climb which reaches 1 more than 10,000 draws away gives a countdown.
 - That `Tiers.draw` gives each tier a separate float from the generator, and that a draw takes no
   more from it at any luck.
