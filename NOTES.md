@@ -1,10 +1,7 @@
 # Notes
 
 ## Open questions about the spec
-- **Should bad luck be able to spoil a certain win?** Luck scales a draw's odds, which would make a
-  chance of 1 into 0.5 at a luck of 0.5. That breaks rules 1 and 2 at a limit, and rule 8 wherever a
-  countdown ends. So here a chance of 1 stays 1 at any luck, whether the limit or the climb made it
-  so. Every lower chance is scaled.
+None.
 
 ## Rules that must always hold
 1. I never miss the rarest tier more times in a row than its limit.
@@ -33,6 +30,7 @@
     shape and the limit give.
 13. More luck never lowers my chance, and the chance that I'm shown for a luck is the one that my
     draw has. Among tiers, that's my chance of each tier or a rarer one.
+14. A chance of 1 stays 1 at any luck, whether the limit or the climb made it so.
 
 ## Other rules that a user would notice
 - Every displaced win stays owed, whether it was rolled or guaranteed.
@@ -42,7 +40,8 @@
 - Tallies go by position. If a retuning reorders the tiers, an owed win is paid as the prize that's
   now in its place.
 - A number that's missing from a saved tally reads as 0.
-- Reports are as exact as README.md says, and come with no warning when they're rough.
+- Reports are as exact as README.md says, and come with no warning when they're rough. Their
+  estimates follow one newcomer, so where a table is slow to settle, they aren't yet the long run's.
 - A lower tier's climb starts again on the draw that earns its win, and not on the one that pays it.
   It goes on rolling while it's owed, so it can be owed several wins, and be paid twice in a row.
 - Of two tiers with the same rate, the one that's listed first counts as the rarer.
@@ -76,4 +75,5 @@
 - Nothing about luck is saved. The counter moves as after any draw, and the draw takes the same
   rolls from the generator.
 - Luck only changes what a draw earns. A win that's owed is paid at any luck.
-- A luck is never refused for taking the tiers' chances past 1 in all. The extra wins stay owed.
+- A luck is never refused for taking the tiers' chances past 1 in all. The extra wins stay owed, and
+  a debt has no cap but the counter's range.

@@ -187,6 +187,10 @@ one, use `loot.forecast(counter, 1, tolerance: 0.001)`. For expected wins above 
 shares of the figure. A budget is as good as the chances that it's read from, so a share that's
 nearer to 0 or 1 than their accuracy gets a rough one.
 
+**An estimate of a tiny chance can be 0, so it isn't fit to publish as the odds.** A win that's
+possible may never come up among the simulated participants. Publish `after` or `or_better`, which
+are calculated.
+
 The answers of one forecast agree, estimated or not, and the same question always gets the same
 answer. Only a certain chance is exactly 1, and an estimate of some wins never is. A chance can be
 as high as 0.9999999999999999, so round down if you show one.

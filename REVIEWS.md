@@ -1,4 +1,6 @@
 # Reviews
+Each review describes the commit that it names. The owner has since settled all of the questions
+below, and NOTES.md and README.md say what holds today.
 
 ## 2027-01-06, at 5de7905 (long forecasts, tolerances and callers)
 The code is as the review below found it, so its bug and its questions stand. I looked at what it
