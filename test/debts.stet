@@ -1,0 +1,53 @@
+// Checks forecasts from the large debts that lasting luck leaves, and what they cost.
+
+import pity { Chance, Counter, Tally, Tiers }
+
+data WrongAnswer { question: Text, answer: F64 }
+data TooSlow { question: Text, took: Duration, newcomer_took: Duration }
+
+fn flat_tiers(rates: [F64]) -> Tiers { Tiers.new(rates.map(rate => Chance.new(rate, :flat))) }
+
+fn counter_of(misses: [Size], owed: [Size]) -> Counter {
+  Counter { tiers: List.filled_by(owed.size, at => Tally { misses: misses[at], owed: owed[at] }) }
+}
+
+// Checks that an answer is from `low` to `high`, and returns how long it took.
+fn check<E>(question: Str, low: F64, high: F64, ask: fn() -> F64 fails E) -> Duration {
+  began = Clock.monotonic()
+  answer = ask()
+  took = Clock.monotonic() - began
+  Console.print("{question}: {answer} in {took}")
+  if not (low <= answer <= high) { fail WrongAnswer { question, answer } }
+  took
+}
+
+// Times are compared with a newcomer's, so that they mean the same on any machine.
+fn check_pace(question: Str, took: Duration, newcomer_took: Duration) {
+  if took > newcomer_took * 3 { fail TooSlow { question, took, newcomer_took } }
+}
+
+fn check_past_a_large_debt() {
+  tiers = flat_tiers([0.25, 0.3, 0.4])
+  newcomer = tiers.forecast(tiers.new_counter(), 2)
+  last = tiers.forecast(counter_of([2, 0, 0], [0, 3057, 24_087]), 2)
+  below_one = F64(1.0).nextafter(0.0)
+
+  usual = check("a newcomer's chance", 0.99, below_one, () => newcomer.chance(10_000).value)
+  check_pace("chance", check("chance", 0.99, below_one, () => last.chance(10_000).value), usual)
+
+  for_wins = check("wins", 1443.17 * 0.99, 1443.17 * 1.01, () => last.expected_wins(10_000).value)
+  check_pace("wins", for_wins, usual)
+
+  var budget = 0
+  for_budget = check("budget", 6792.0, 6797.0, () => {
+    budget = last.budget(1, 0.5).value else panic("10,000 draws are enough")
+    F64(budget)
+  })
+
+  // Anyone's budget of this size costs about two chances.
+  check_pace("budget", for_budget, usual * 2)
+  _ = check("chance at the budget", 0.5, 1.0, () => last.chance(budget).value)
+  _ = check("one draw short", 0.0, F64(0.5).nextafter(0.0), () => last.chance(budget - 1).value)
+}
+
+fn main() { check_past_a_large_debt() }
