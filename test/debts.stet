@@ -1,6 +1,7 @@
 // Checks forecasts from the large debts that lasting luck leaves, and what they cost.
 
-import pity { Chance, Counter, Tally, Tiers }
+import pity { Chance, Counter, Forecast, Tally, Tiers }
+import random
 
 data WrongAnswer { question: Text, answer: F64 }
 data TooSlow { question: Text, took: Duration, newcomer_took: Duration }
@@ -50,4 +51,63 @@ fn check_past_a_large_debt() {
   _ = check("one draw short", 0.0, F64(0.5).nextafter(0.0), () => last.chance(budget - 1).value)
 }
 
-fn main() { check_past_a_large_debt() }
+// The best of three tries, since other work on the machine can hold one up.
+fn time<T: Equal + Owned, E>(ask: fn() -> T fails E) -> Duration {
+  var best = 1h, answers = List<T>()
+  for _ in 0..3 {
+    began = Clock.monotonic()
+    answers.push(ask())
+    best = min(best, Clock.monotonic() - began)
+  }
+
+  // Using the answers also keeps the compiler from dropping the work.
+  if answers.any(answer => answer != answers[0]) { panic("an answer changed") }
+  best
+}
+
+// Draws a table, and a debt of rarer wins that ends partway through the draws. Wherever it ends,
+// only the expected wins for about that many draws have a reason to be slow.
+fn check_pace_of_any_debt(seed: Int) {
+  var rng = random.new(seed)
+  size = rng.between(2, 8)
+  rate = (0.5 + 0.499 * rng.float()) / F64(size)
+  tiers = Tiers.new(List.filled_by(size, _ => {
+    Chance.new(rate, if rng.chance(0.7) { :flat } else { :linear })
+  }))
+
+  (draws, end) = (2000, rng.between(500, 1200))
+  var counter = tiers.new_counter()
+  counter.tiers[rng.below(size - 1)].owed = rounded(F64(end) * (1.0 - rate * F64(size - 1)))
+  counter.tiers[size - 1].owed = rng.below(draws)
+
+  debtor = tiers.forecast(counter, size - 1, 0.04)
+  newcomer = tiers.forecast(tiers.new_counter(), size - 1, 0.04)
+  compare("chance {seed}", debtor, newcomer, it => it.chance(draws, wins: 2))
+  compare("chance at the end {seed}", debtor, newcomer, it => it.chance(end))
+  compare("wins {seed}", debtor, newcomer, it => it.expected_wins(draws))
+  compare("early wins {seed}", debtor, newcomer, it => it.expected_wins(end / 4))
+
+  // The newcomer asks for as many wins as take the same draws.
+  budget = debtor.budget(1, 0.5).value else panic("the debt ends")
+  check_pace(
+    "budget {seed}",
+    time(() => debtor.budget(1, 0.5)),
+    time(() => newcomer.budget(rounded(F64(budget) * rate) + 1, 0.6)),
+  )
+}
+
+fn compare<T: Equal + Owned, E>(
+  question: Str,
+  debtor: Forecast,
+  newcomer: Forecast,
+  ask: fn(Forecast) -> T fails E,
+) {
+  check_pace(question, time(() => ask(debtor)), time(() => ask(newcomer)))
+}
+
+fn rounded(number: F64) -> Int { number.round().to_int() else panic("it's small") }
+
+fn main() {
+  for seed in 0..10 { check_pace_of_any_debt(seed) }
+  check_past_a_large_debt()
+}
