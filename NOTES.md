@@ -31,6 +31,8 @@ None.
 13. More luck never lowers my chance, and the chance that I'm shown for a luck is the one that my
     draw has. Among tiers, that's my chance of each tier or a rarer one.
 14. A chance of 1 stays 1 at any luck, whether the limit or the climb made it so.
+15. What I'm owed never makes my chance or budget much slower than a newcomer's over as many draws.
+    Expected wins only cost more where that very answer needs it to keep its tolerance.
 
 ## Other rules that a user would notice
 - Every displaced win stays owed, whether it was rolled or guaranteed.
@@ -67,6 +69,7 @@ None.
   a countdown by itself once it's within 10,000 draws.
 - Asking for no wins, or fewer, has a chance of 1 and a budget of 0 draws.
 - A lower tier's chance of any number of wins above 0 is never exactly 1, even where it's certain.
+- Estimated expected wins needn't be exactly the sum of the estimated chances.
 - The countdown and "or better" for ten draws take microseconds. Any other question about 100 draws
   among three tiers takes under a second.
 - Luck multiplies the chance of one draw, up to 1, and by the same factor for every tier. It's any

@@ -132,7 +132,7 @@ no luck, and describe ordinary draws.
 | Legendary above, alone | 0.016 | 0.019822 |
 
 Lasting luck can also take several tiers' rates past 1 in all. The lower tiers' wins then pile up as
-owed, and go on being paid after the luck ends. A large debt makes some forecasts slow.
+owed, and go on being paid after the luck ends. Expected wins are slow near the end of a large debt.
 
 ## Forecasts
 
@@ -205,9 +205,9 @@ as high as 0.9999999999999999, so round down if you show one.
 A budget costs a few times as much as a chance for the draws that it finds, or as one for 100 draws
 if it finds fewer. One that's none takes up to 4 s when calculated, and 12 s among three tiers. A
 tenth of the tolerance takes 100 times as long. An estimate's memory grows with its tiers times its
-draws. The slowest estimates are for a nearly full table and a counter that's owed a great many
-rarer wins, where it takes more participants to keep the tolerance. For 10,000 draws among three
-tiers, that's 30 s with 400 owed, and 7 minutes with 3,400.
+draws. A chance or a budget costs the same from any counter. Expected wins are slower for draws that
+end about when a large debt of rarer wins does, since it takes more participants to keep the
+tolerance there.
 
 ## In a real program
 

@@ -191,7 +191,11 @@ pub fn Forecast.expected_wins(self, draws: Int) -> Figure<F64> fails BadForecast
   claim fails == not (0 <= draws <= 10_000)
 
   check_draws(draws)
-  @figure(@chance_by_wins(draws, _ => {})[1..].sum())
+  if @is_lower_tier() {
+    return @figure(payments.estimate_wins(@chances, @tallies, draws, @tolerance))
+  }
+
+  @figure(@rarest_chance_by_wins(draws, _ => {})[1..].sum())
 }
 
 // The fewest draws whose chance of at least `wins` wins reaches this share, or none if 10,000
@@ -218,28 +222,34 @@ fn Forecast.figure<T>(self, take value: T) -> Figure<T> {
 fn Forecast.chance_by_draw(self, draws: Size, wins: Int) -> List<F64> {
   if wins <= 0 { return List.filled(draws + 1, 1.0) }
   if wins > draws { return List.filled(draws + 1, 0.0) }
-  if wins == 1 and not @is_lower_tier() { return @or_better_by_draw(draws) }
+  if @is_lower_tier() { return @estimated_chance_by_draw(draws, wins) }
+  if wins == 1 { return @or_better_by_draw(draws) }
 
   var by_draw: List<F64> = [0.0]
-  _ = @chance_by_wins(draws, by_wins => by_draw.push(by_wins[wins]))
+  _ = @rarest_chance_by_wins(draws, by_wins => by_draw.push(by_wins[wins]))
   by_draw
 }
 
-// The chance of at least each number of wins from 0 to `draws`, in that many draws. It's also shown
-// to `after_each` as it stands after each draw. The answers agree because they're all read from it.
-fn Forecast.chance_by_wins(self, draws: Size, after_each: fn([F64])) -> List<F64> {
+fn Forecast.estimated_chance_by_draw(self, draws: Size, wins: Int) -> List<F64> {
   or_better = @or_better_by_draw(draws)
-  spreads = if @is_lower_tier() {
-    payments.estimate(@chances, @tallies, draws, @tolerance)
-  } else {
-    payments.calculate(@chances[0], @tallies[0], draws)
-  }
+  shares = payments.estimate_chances(@chances, @tallies, draws, wins, @tolerance)
+
+  // Sampling could put a share above "or better", which no true chance is.
+  List.filled_by(draws + 1, draw => min(shares[draw], min(or_better[draw], almost_certain)))
+}
+
+// The rarest tier's chance of at least each number of wins from 0 to `draws`, in that many draws.
+// It's also shown to `after_each` as it stands after each draw. The answers agree because they're
+// all read from it.
+fn Forecast.rarest_chance_by_wins(self, draws: Size, after_each: fn([F64])) -> List<F64> {
+  or_better = @or_better_by_draw(draws)
+  spreads = payments.calculate(@chances[0], @tallies[0], draws)
 
   var by_wins = [1.0] + List.filled(draws, 0.0)
   var unluckiest = @tallies[0].misses, certain_wins = Int(@tallies[0].owed)
   for draw in 1..=draws {
-    // Sampling or rounding could put a share above "or better" or below the last draw's, which no
-    // true chance is.
+    // Rounding could put a share above "or better" or below the last draw's, which no true chance
+    // is.
     ceiling = min(or_better[draw], almost_certain)
     shares = spreads[draw].shares_from(draw)
     for wins in 1..=draw {
@@ -247,12 +257,9 @@ fn Forecast.chance_by_wins(self, draws: Size, after_each: fn([F64])) -> List<F64
     }
 
     // Nothing is better than the rarest tier, and it's certain of what the worst rolls would win.
-    if not @is_lower_tier() {
-      by_wins[1] = or_better[draw]
-      certain_wins += Int(@chances[0].draw_with(edit unluckiest, worst_roll))
-      by_wins[1..=min(certain_wins, draw)].fill(1.0)
-    }
-
+    by_wins[1] = or_better[draw]
+    certain_wins += Int(@chances[0].draw_with(edit unluckiest, worst_roll))
+    by_wins[1..=min(certain_wins, draw)].fill(1.0)
     after_each(by_wins)
   }
 

@@ -325,7 +325,10 @@ test "the answers agree with each other, estimated or not" (seed: u64) {
 
   for draws, by_wins in chances {
     expect by_wins.reversed().is_sorted() and by_wins[1] <= forecast.or_better(draws)
-    expect forecast.expected_wins(draws).value == by_wins[1..].sum()
+
+    // Estimated expected wins may take more participants than the chances do.
+    (mean, sum) = (forecast.expected_wins(draws), by_wins[1..].sum())
+    expect if tier == 0 { mean.value == sum } else { is_estimate_of(mean, sum, 0.04) }
   }
 
   for wins in 0..6 { expect chances.map(by_wins => by_wins[wins]).is_sorted() }

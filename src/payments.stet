@@ -14,6 +14,9 @@ const negligible = 1e-18
 // An estimate's tolerance is this many standard errors, which 7 in a million estimates exceed.
 const standard_errors = 4.5
 
+// The highest variance that a yes or no can have.
+const chance_variance = 0.25
+
 // How many participants are simulated between two looks at whether that's enough.
 const batch = 2500
 
@@ -104,30 +107,65 @@ fn Earner.earn(self, edit rng: Rng, edit by_draw: [Int]) {
   }
 }
 
-// Estimates the wins that the last of these tiers has paid after each number of draws from 0 to
-// `draws`, by simulating participants until each of those is within the tolerance.
-pub fn estimate(chances: [Chance], tallies: [Tally], draws: Size, tolerance: F64) -> List<Spread> {
-  require 1 <= chances.size == tallies.size, tolerance > 0.0
+fn earners_of(chances: [Chance], tallies: [Tally], draws: Size) -> List<Earner> {
+  require 1 <= chances.size == tallies.size
 
-  earners = List.filled_by(chances.size, tier => Earner {
+  List.filled_by(chances.size, tier => Earner {
     owed: tallies[tier].owed,
     first: WaitTable(chances[tier], tallies[tier].misses, draws),
     later: WaitTable(chances[tier], 0, draws),
   })
+}
 
-  var seen = [Spread.all_on(0)] + List.filled(draws, Spread.empty())
-  var unsettled = List.filled_by(draws, done => done + 1), simulated = 0
-  while unsettled.last() is some(last) {
+// Estimates the chance that the last of these tiers has paid at least `wins` times, after each
+// number of draws from 0 to `draws`. The tolerance alone says how many participants that takes. So
+// no counter is slower than another, and the chances agree, since they're all of the same crowd.
+pub fn estimate_chances(
+  chances: [Chance],
+  tallies: [Tally],
+  draws: Size,
+  wins: Int,
+  tolerance: F64,
+) -> List<F64> {
+  earners = earners_of(chances, tallies, draws)
+
+  // This counts the participants by the draw that paid them that win. The last count is the rest.
+  var by_draw = List.filled(draws + 2, 0), simulated = 0
+  while not is_enough(simulated, chance_variance, tolerance) {
     for participant in simulated..simulated + batch {
-      paid = play(earners, participant, last)
-      for draw in unsettled { seen[draw].add(paid[draw]) }
+      by_draw[play(earners, participant, draws).partition_point(paid => paid < wins)] += 1
     }
 
     simulated += batch
-    unsettled.retain(draw => F64(simulated) < participants_needed(seen[draw], tolerance))
   }
 
-  seen
+  for draw in 1..=draws { by_draw[draw] += by_draw[draw - 1] }
+  by_draw[..=draws].map(reached => F64(reached) / F64(simulated))
+}
+
+// Estimates how many times this many draws pay the last of these tiers, on average.
+pub fn estimate_wins(chances: [Chance], tallies: [Tally], draws: Size, tolerance: F64) -> F64 {
+  if draws == 0 { return 0.0 }
+
+  earners = earners_of(chances, tallies, draws)
+  var seen = Spread.empty(), simulated = 0
+  loop {
+    for participant in simulated..simulated + batch {
+      seen.add(play(earners, participant, draws)[draws])
+    }
+
+    simulated += batch
+
+    // The variance of the wins can be far higher than a chance's, as when a long run of rarer wins
+    // that are owed may or may not have ended by this draw.
+    variance = max(chance_variance, seen.variance() / max(seen.mean(), 1.0).powi(2))
+    if is_enough(simulated, variance, tolerance) { return seen.mean() }
+  }
+}
+
+// Whether the mean of this many participants keeps the tolerance, if each has this variance.
+fn is_enough(simulated: Int, variance: F64, tolerance: F64) -> Bool {
+  simulated > 0 and F64(simulated) >= variance * (standard_errors / tolerance).powi(2)
 }
 
 // The wins that the last tier has paid one participant, after each number of draws.
@@ -153,11 +191,4 @@ fn play(earners: [Earner], participant: Int, draws: Size) -> List<Int> {
   }
 
   paid
-}
-
-// A chance's variance is at most 1/4. That of the wins can be far higher, as when a long run of
-// rarer wins that are owed may or may not have ended by this draw.
-fn participants_needed(seen: Spread, tolerance: F64) -> F64 {
-  variance = max(0.25, seen.variance() / max(seen.mean(), 1.0).powi(2))
-  variance * (standard_errors / tolerance).powi(2)
 }
