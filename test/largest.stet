@@ -84,6 +84,30 @@ fn check_slowest_hundred() {
   check("slowest 100 draws", truth, 0.01, () => full.forecast(counter, 2).expected_wins(100).value)
 }
 
+// Here nearly everyone is still paying off rarer wins, and the few who aren't get dozens of these.
+fn check_end_of_a_debt() {
+  tiers = Tiers.new([Chance.new(0.13, :flat)] + List.filled(3, Chance.new(0.22, :flat)))
+  counter = Counter {
+    tiers: [
+      Tally { misses: 7 },
+      Tally {},
+      Tally { misses: 1, owed: 4285 },
+      Tally { misses: 2, owed: 13_350 },
+    ],
+  }
+
+  for (draws, tolerance, truth) in [
+    (9540, 0.05, 0.053613),
+    (9571, 0.05, 0.105572),
+    (9573, 0.05, 0.110139),
+    (9571, 0.06, 0.105572),
+  ] {
+    check("wins in {draws} draws, to {tolerance}", truth, tolerance, () => {
+      tiers.forecast(counter, 3, tolerance).expected_wins(draws).value
+    })
+  }
+}
+
 // What a game shows after every draw.
 fn check_every_draw() {
   loot = Tiers.new([
@@ -112,5 +136,6 @@ fn main() {
   check_single_chances()
   check_lower_tiers()
   check_slowest_hundred()
+  check_end_of_a_debt()
   check_every_draw()
 }
