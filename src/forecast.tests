@@ -248,6 +248,49 @@ test "expected wins keep their tolerance when a long debt of rarer wins may just
   expect is_estimate_of(tiers.forecast(counter, 1, 0.05).expected_wins(draws), truth, 0.05)
 }
 
+// Two flat tiers, where the lower is owed enough to be paid on every draw that the rarer leaves.
+// `at_least` is its exact chance of at least 1 win, at least 2, and so on.
+data DebtsEnd { game: Game, at_least: List<F64> }
+
+// The largest debt of rarer wins that still leaves this many expected wins.
+fn debts_end(rate: F64, draws: Size, mean: F64) -> DebtsEnd {
+  var at_least = List<F64>(), share = 0.0, total = 0.0
+  for of_earned in binomial(draws, rate) {
+    share += of_earned
+    total += share
+    at_least.push(share)
+    if total >= mean { break }
+  }
+
+  DebtsEnd {
+    game: Game {
+      tiers: Tiers.new([Chance.new(rate, :flat), Chance.new(0.5, :flat)]),
+      counter: Counter { tiers: [Tally { owed: draws - at_least.size }, Tally { owed: draws }] },
+    },
+    at_least: at_least.reversed(),
+  }
+}
+
+// A fault here may only show once in a thousand estimates, which would take an hour to play. So
+// each participant's wins are picked straight from their exact chances.
+test "expected wins keep any tolerance, wherever a debt of any size ends" {
+  set_time_limit(120s)
+
+  var rng = random.new(each(0..100))
+  draws = most_draws / rng.between(1, 4)
+  tolerance = 0.02 * F64(50.0).pow(rng.float())
+  end = debts_end(0.2 + 0.29 * rng.float(), draws, tolerance * (1.0 + rng.float().powi(3)))
+  truth = end.at_least.sum()
+  for _ in 0..200 {
+    estimate = payments.mean_wins(tolerance, _ => {
+      roll = rng.float()
+      if roll < end.at_least[0] { end.at_least.partition_point(share => roll < share) } else { 0 }
+    })
+
+    expect estimate.is_near(truth, tolerance * max(truth, 1.0))
+  }
+}
+
 test "the largest debts and droughts can be forecast" {
   tiers = Tiers.new(List.filled(200, Chance.new(0.001, :flat)))
   largest = Tally { misses: Size.largest(), owed: Size.largest() - 1 }

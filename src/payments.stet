@@ -148,12 +148,14 @@ pub fn estimate_wins(chances: [Chance], tallies: [Tally], draws: Size, tolerance
   if draws == 0 { return 0.0 }
 
   earners = earners_of(chances, tallies, draws)
+  mean_wins(tolerance, participant => play(earners, participant, draws)[draws])
+}
+
+// Averages the wins of as many participants as it takes to keep the tolerance.
+pub fn mean_wins(tolerance: F64, wins_of: fn(Int) -> Int) -> F64 {
   var seen = Spread.empty(), simulated = 0
   loop {
-    for participant in simulated..simulated + batch {
-      seen.add(play(earners, participant, draws)[draws])
-    }
-
+    for participant in simulated..simulated + batch { seen.add(wins_of(participant)) }
     simulated += batch
 
     // The variance of the wins can be far higher than a chance's, as when a long run of rarer wins
