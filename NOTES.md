@@ -19,8 +19,8 @@ None.
    the luck, and no smaller number could be promised.
 9. A forecast gives the odds that my ordinary draws have. For a single chance, the rarest tier and
    every "or better", that's to within one in a billion. A lower tier's other figures say that
-   they're estimates, and are within 0.01, or as close as I ask, for all but about one in 100,000.
-   For expected wins above 1, both are shares of the figure itself.
+   they're estimates, and are within 0.01, or as close as I ask, for all but about one in 100,000,
+   from any counter. For expected wins above 1, both are shares of the figure itself.
 10. Asking for a forecast never changes my counter or my next draw.
 11. A forecast's answers agree, estimated or not. More draws never lower a chance, more wins never
     raise it, and the budget is the first number of draws whose chance reaches the share. No chance

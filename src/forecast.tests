@@ -1,5 +1,6 @@
 import random { Rng }
 import ./chance { Roll, UnworkableRate }
+import ./outlook { Outlook }
 import ./shape { Shape }
 import ./tiers { Counter, Tiers, WrongCounter }
 
@@ -281,13 +282,34 @@ test "expected wins keep any tolerance, wherever a debt of any size ends" {
   tolerance = 0.02 * F64(50.0).pow(rng.float())
   end = debts_end(0.2 + 0.29 * rng.float(), draws, tolerance * (1.0 + rng.float().powi(3)))
   truth = end.at_least.sum()
+  outlook = Outlook(end.game.tiers.chances, end.game.counter.tiers, draws)
   for _ in 0..200 {
-    estimate = payments.mean_wins(tolerance, _ => {
+    estimate = payments.mean_wins(outlook, tolerance, _ => {
       roll = rng.float()
       if roll < end.at_least[0] { end.at_least.partition_point(share => roll < share) } else { 0 }
     })
 
     expect estimate.is_near(truth, tolerance * max(truth, 1.0))
+  }
+}
+
+test "an outlook bounds the mean and the variance, however far off a debt's end is" {
+  draws = each(200, 10_000)
+  end = debts_end(each(0.01, 0.2, 0.49), draws, each(1e-9, 1e-4, 0.01, 0.3, 1.0, 20.0))
+  mean = end.at_least.sum()
+  mean_square = List.filled_by(end.at_least.size, at => F64(2 * at + 1) * end.at_least[at]).sum()
+
+  outlook = Outlook(end.game.tiers.chances, end.game.counter.tiers, draws)
+  expect mean <= outlook.highest_mean and mean_square - mean * mean <= mean * outlook.windfall
+}
+
+test "it bounds those of the real draws too, with any shapes and limits" (seed: u64) {
+  game = small_game(seed)
+  for draws, crowd in crowds(game, 6, paid => paid == game.counter.tiers.size - 1) {
+    mean = mean_of(crowd)
+    variance = crowd.map((state, share) => (F64(state.1) - mean).powi(2) * share).sum()
+    outlook = Outlook(game.tiers.chances, game.counter.tiers, draws)
+    expect mean <= outlook.highest_mean and variance <= mean * outlook.windfall
   }
 }
 

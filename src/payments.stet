@@ -5,6 +5,7 @@
 
 import random { Rng }
 import ./chance { Chance }
+import ./outlook { Outlook }
 import ./spread { Spread }
 import ./tiers { Tally }
 
@@ -148,21 +149,30 @@ pub fn estimate_wins(chances: [Chance], tallies: [Tally], draws: Size, tolerance
   if draws == 0 { return 0.0 }
 
   earners = earners_of(chances, tallies, draws)
-  mean_wins(tolerance, participant => play(earners, participant, draws)[draws])
+  outlook = Outlook(chances, tallies, draws)
+  mean_wins(outlook, tolerance, participant => play(earners, participant, draws)[draws])
 }
 
 // Averages the wins of as many participants as it takes to keep the tolerance.
-pub fn mean_wins(tolerance: F64, wins_of: fn(Int) -> Int) -> F64 {
+pub fn mean_wins(outlook: Outlook, tolerance: F64, wins_of: fn(Int) -> Int) -> F64 {
   var seen = Spread.empty(), simulated = 0
   loop {
     for participant in simulated..simulated + batch { seen.add(wins_of(participant)) }
     simulated += batch
-
-    // The variance of the wins can be far higher than a chance's, as when a long run of rarer wins
-    // that are owed may or may not have ended by this draw.
-    variance = max(chance_variance, seen.variance() / max(seen.mean(), 1.0).powi(2))
-    if is_enough(simulated, variance, tolerance) { return seen.mean() }
+    if is_enough(simulated, variance_to_allow(seen, outlook, tolerance), tolerance) {
+      return seen.mean()
+    }
   }
+}
+
+// The variance of the wins can be far higher than a chance's, as when a long run of rarer wins that
+// are owed may or may not have ended. A sample that has too few of the lucky understates it along
+// with the mean, so this allows for as many more as would put the mean outside the tolerance.
+fn variance_to_allow(seen: Spread, outlook: Outlook, tolerance: F64) -> F64 {
+  // Above 1, the tolerance is a share of the true mean, which may be below the sample's.
+  unit = max(seen.mean() / (1.0 + tolerance), 1.0)
+  unseen = min(tolerance * unit, outlook.highest_mean) * outlook.windfall
+  max((seen.variance() + unseen) / unit.powi(2), chance_variance)
 }
 
 // Whether the mean of this many participants keeps the tolerance, if each has this variance.
