@@ -37,6 +37,18 @@ test "a flat chance starts at its rate, or lower if a limit adds wins" {
   expect Chance.new(2.0 / 3.0, :flat, limit: 1).start.is_near(0.5, 1e-12)
 }
 
+test "plain dice show exactly their rate, whichever shape describes them" {
+  shape: Shape = each(:flat, :ramp(after: 5, step: 0.0), :geometric(1.0), :multiples([1.0, 1.0]))
+  expect Chance.new(0.2, shape).after(each(0, 50)) == 0.2
+  for rate in [0.3, 0.75, 1e-9] { expect Chance.new(rate, shape).start == rate }
+  expect Chance.new(0.2, shape, limit: 9).start.is_near(0.168343, six_places)
+}
+
+test "luck takes plain dice all the way to 1" {
+  (rate, factor) = each((0.5, 2.0), (0.25, 4.0), (0.2, 5.0))
+  expect Chance.new(rate, :flat).after(0, Luck(factor)) == 1.0
+}
+
 test "a rate of 1 is certain" {
   expect Chance.new(1.0, each(:flat, :linear), each(none, 0, 5)).after(0) == 1.0
 }

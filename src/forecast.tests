@@ -334,6 +334,18 @@ test "a flat chance is forecast like plain dice" {
   expect dice.chance(10_000).value < 1.0 and dice.chance(1000, wins: 2).value < 1.0
 }
 
+test "one draw of plain dice is forecast at exactly their rate" {
+  rate = each(0.1, 0.2, 0.75)
+  dice = Chance.new(rate, :flat)
+  expect dice.forecast(0).chance(1).value == rate
+  expect dice.forecast(0).budget(1, rate).value == 1 and dice.waits().quantile(rate) == 1
+}
+
+test "a share that's just above the rate takes two draws" {
+  dice = Chance.new(0.2, :flat)
+  expect dice.forecast(0).budget(1, 0.21).value == 2 and dice.waits().quantile(0.21) == 2
+}
+
 test "a chance that only wins by its limit is forecast with certainty" {
   clockwork = Chance.new(0.25, :flat, limit: 3).forecast(2)
   expect clockwork.chance(1).value == 0.0 and clockwork.expected_wins(9).value == 2.0
