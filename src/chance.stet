@@ -76,6 +76,11 @@ pub fn Chance.new(rate: F64, shape: Shape = :linear, limit: Size? = none) -> Cha
   // This holds because it's checked below, and is here so that the check can't be loosened.
   claim if succeeds { result.rate().is_near(rate, rate * 1e-6) }
 
+  // Odds that never climb and have no limit are exactly the rate, until the counter's range ends.
+  claim if succeeds and limit is none and shapes.is_level(shape) {
+    every misses in 0..Size.largest() { result.after(misses) == rate }
+  }
+
   // A workable rate is accepted, and any other call gets the refusal that fits it.
   claim if is_workable(rate, shape, limit) {
     succeeds

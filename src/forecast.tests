@@ -341,6 +341,40 @@ test "one draw of plain dice is forecast at exactly their rate" {
   expect dice.forecast(0).budget(1, rate).value == 1 and dice.waits().quantile(rate) == 1
 }
 
+test "wherever the rate of any plain dice is shown, it's exact" (seed: u64, saved: Size) {
+  var rng = random.new(seed)
+  rate = if rng.chance(0.5) {
+    F64(rng.between(1, 99)) / 100.0
+  } else {
+    F64(2e-9).pow(1.0 - rng.float())
+  }
+
+  shapes: List<Shape> = [
+    :flat,
+    :ramp(after: rng.below(100), step: 0.0),
+    :ramp(after: Size.largest(), step: 0.5),
+    :geometric(1.0),
+    :multiples(List.filled(rng.below(5), 1.0)),
+  ]
+
+  dice = Chance.new(rate, shapes[rng.below(shapes.size)])
+  tiers = Tiers.new([dice])
+  expect dice.start == rate and dice.rate() == rate and tiers.report()[0].rate == rate
+
+  above = rate.nextafter(1.0)
+  waits = dice.waits()
+  expect waits.chance_within(1) == rate and waits.quantile(rate) == 1 and waits.quantile(above) == 2
+
+  // The end of a counter's range forces a win.
+  misses = saved % Size.largest()
+  expect dice.after(misses) == rate
+  for forecast in [dice.forecast(misses), tiers.forecast(on_misses([misses]), 0)] {
+    expect forecast.chance(1).value == rate and forecast.expected_wins(1).value == rate
+    expect forecast.or_better(1) == rate
+    expect forecast.budget(1, rate).value == 1 and forecast.budget(1, above).value == 2
+  }
+}
+
 test "a share that's just above the rate takes two draws" {
   dice = Chance.new(0.2, :flat)
   expect dice.forecast(0).budget(1, 0.21).value == 2 and dice.waits().quantile(0.21) == 2

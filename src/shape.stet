@@ -63,6 +63,18 @@ pub spec fn is_sound(shape: Shape) -> Bool {
   }
 }
 
+// The shapes that never climb. The prover can't follow `pow`, so that a factor of 1 has powers of 1
+// is only tested.
+pub spec fn is_level(shape: Shape) -> Bool {
+  match shape {
+    :flat => true
+    :linear => false
+    :ramp(_, step) => step == 0.0
+    :geometric(factor) => factor == 1.0 and every misses: Size { factor.pow(F64(misses)) == 1.0 }
+    :multiples(multiples) => every multiple in multiples { multiple == 1.0 }
+  }
+}
+
 fn is_finite_from(least: F64, number: F64) -> Bool { number.is_finite() and number >= least }
 
 // The chance of a win after this many misses in a row. For a shape that passes `check`, it never
