@@ -33,6 +33,8 @@ None.
 14. A chance of 1 stays 1 at any luck, whether the limit or the climb made it so.
 15. What I'm owed never makes my chance or budget much slower than a newcomer's over as many draws.
     Expected wins only cost more where that very answer needs it to keep its tolerance.
+16. If my odds never climb and there's no limit, the chance that I'm shown for an ordinary draw is
+    exactly the rate that I was promised, until my counter's range ends after 2^56 misses.
 
 ## Other rules that a user would notice
 - Every displaced win stays owed, whether it was rolled or guaranteed.

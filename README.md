@@ -42,8 +42,12 @@ The limit counts misses, so "guaranteed by the 90th draw" is `limit: 89`.
 `chance.after(misses)` is the chance of the next draw, `chance.rate()` is the long-run rate, and
 `chance.waits()` describes the draws from one win to the next. A `Waits` has `mean`, `longest`,
 `quantile(0.99)` and `chance_within(10)`. Its shares can be off by about 0.0000001, so use `after`
-for odds that are smaller than one in ten thousand. A share that falls just on a draw, as 0.75 does
-for a flat chance of 0.75, may get the next draw as its quantile.
+for odds that are smaller than one in ten thousand.
+
+A chance that never climbs and has no limit is plain dice, whichever shape describes it. Its `start`,
+`after`, `rate()` and forecast for one draw are exactly the rate that you gave, and a share that
+equals the rate has a quantile of 1, and a budget of 1 for one win. A share that falls just on a
+later draw, as 0.36 does for a flat 0.2, may get that draw or the next.
 
 A limit of 9 wins at least one draw in ten by itself, so `Chance.new(0.05, limit: 9)` fails with
 `UnworkableRate { nearest: 0.1, obstacle: :limit }`. So does a rate that's lower than the shape's
@@ -247,6 +251,8 @@ For each call:
   when that has the wrong number of tiers, and leaves it unchanged, though the generator moves on.
 - With no luck, `after` gives just what the table of shapes says, and 1 from the limit on. A luck
   multiplies that, up to 1, and leaves a chance of 1 as it is.
+- With a shape that never climbs and no limit, an ordinary draw's `after` is exactly the rate that
+  was asked for, on any misses short of 2^56. †
 - A draw wins, or a tier earns a win, exactly when its roll is below `after` at that draw's luck.
 - A luck of 1 gives the same chance and the same outcome as no luck.
 - A miss never lowers `after` at the same luck, and nor does more luck. Among tiers, more luck pays
@@ -267,8 +273,8 @@ For each call:
 - A forecast refuses exactly the counters, tiers, draws, shares and tolerances that are out of
   range. It can't change a counter or a generator, since it's given neither to edit.
 
-† For a geometric shape, this relies on the factor's computed powers being at least 1 and never
-falling, which is only tested.
+† For a geometric shape, this relies on the factor's computed powers being at least 1, never
+falling, and being exactly 1 for a factor of 1, which is only tested.
 
 The proofs are about calls that return. A draw panics if `draw_with` is given the wrong number of
 rolls or a roll that isn't from 0 to below 1, or if a damaged counter would come to owe more than
@@ -288,6 +294,7 @@ within one part in a million of the target, and the start and the floor are from
   known, and with real draws.
 - A forecast's chances, expected wins and budgets, any `or_better` below 1, and that they all agree.
   They're compared with an exact model of the real draws, and at 10,000 draws with plain dice.
+- That plain dice show exactly their rate in `rate()`, their waits and their forecast for one draw.
 - That a climb which reaches 1 more than 10,000 draws away gives a countdown.
 - That `Tiers.draw` gives each tier a separate float from the generator, and that a draw takes no
   more from it at any luck.

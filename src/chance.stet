@@ -144,6 +144,12 @@ pub fn Chance.new(rate: F64, shape: Shape = :linear, limit: Size? = none) -> Cha
   var chance = Chance { target: rate, start: 0.0, shape, limit }
   chance.start = chance.solve_start()
   if not chance.rate().is_near(rate, rate * rate_tolerance) { panic("calibration missed its rate") }
+  prove every misses in 0..Size.largest() {
+    if limit is none and shapes.is_level(shape) { chance.after(misses) == rate }
+  } by {
+    if limit is none and shapes.is_level(shape) { shapes.stays_level(shape, rate, misses) }
+  }
+
   chance
 }
 
@@ -219,8 +225,15 @@ fn rate_of_limit_alone(shape: Shape, limit: Size?) -> F64? {
 // Finds the lowest start that reaches the target. Positive floats are in the same order as their
 // bits, so bisecting those takes 62 steps whether the answer is 0.3 or 1e-200.
 fn Chance.solve_start(self) -> F64 {
+  claim if @limit is none and shapes.is_level(@shape) and 0.0 < @target <= 1.0 { result == @target }
+
+  proof if shapes.is_level(@shape) and 0.0 < @target <= 1.0 {
+    shapes.stays_level(@shape, @target, Size.largest() - 1)
+  }
+
   // A start just below 1 has a rate that rounds to 1, but could miss.
   if @target == 1.0 { return 1.0 }
+  if Chance { ..self, start: @target }.is_plain_dice() { return @target }
 
   found =
     first_where(0, Int(F64(1.0).bits()), bits => @rate_from(F64.from_bits(u64(bits))) >= @target)
@@ -288,7 +301,12 @@ pub spec fn Chance.is_guaranteed(self, misses: Int) -> Bool {
 }
 
 // The share of draws that win in the long run, worked out from the chances that draws use.
-pub fn Chance.rate(self) -> F64 { 1.0 / @waits().mean }
+pub fn Chance.rate(self) -> F64 {
+  if @is_plain_dice() { @start } else { 1.0 / @waits().mean }
+}
+
+// Whether every draw has the same chance. That chance is then the rate, which a sum would round.
+fn Chance.is_plain_dice(self) -> Bool { @limit is none and @after(Size.largest() - 1) == @start }
 
 // How many draws it takes to get from one win to the next, or for a newcomer to get the first.
 pub fn Chance.waits(self) -> Waits {

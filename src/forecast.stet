@@ -171,7 +171,11 @@ fn Forecast.or_better_by_draw(self, draws: Size) -> List<F64> {
       chances.push(1.0)
     } else {
       for tier, tally in @tallies { all_miss *= 1.0 - @chances[tier].after(tally.misses + done) }
-      chances.push(min(1.0 - all_miss, almost_certain))
+
+      // One draw of one tier has just the odds that are shown, which `1.0 - all_miss` would round.
+      is_shown = done == 0 and not @is_lower_tier()
+      chance = if is_shown { @chances[0].after(@tallies[0].misses) } else { 1.0 - all_miss }
+      chances.push(min(max(chance, chances[done]), almost_certain))
     }
   }
 

@@ -375,6 +375,13 @@ test "wherever the rate of any plain dice is shown, it's exact" (seed: u64, save
   }
 }
 
+test "a first chance that's too small to take from 1 isn't lost on the next draw" {
+  chance = Chance.new(0.01, :geometric(1.6))
+  expect 0.0 < chance.start < 1e-17
+  expect chance.start == chance.forecast(0).or_better(1) <= chance.forecast(0).or_better(2)
+  expect chance.start == chance.waits().chance_within(1) <= chance.waits().chance_within(2)
+}
+
 test "a share that's just above the rate takes two draws" {
   dice = Chance.new(0.2, :flat)
   expect dice.forecast(0).budget(1, 0.21).value == 2 and dice.waits().quantile(0.21) == 2

@@ -5,6 +5,7 @@
 // once. That's too many states to calculate in general, so it's measured by simulation.
 
 import random
+import ./chance { Chance }
 import ./waits { Waits }
 
 pub data TierReport {
@@ -17,16 +18,16 @@ pub data TierReport {
   late_share: F64,
 }
 
-// Reports on tiers, rarest first, given the waits that each would have alone.
-pub fn of_tiers(alone: [Waits], samples: Size) -> List<TierReport> {
-  require not alone.is_empty(), samples >= 1
+// Reports on tiers, rarest first.
+pub fn of_tiers(chances: [Chance], samples: Size) -> List<TierReport> {
+  require not chances.is_empty(), samples >= 1
 
+  alone = chances.map(chance => chance.waits())
   seen = simulate_payments(alone, samples)
   List.filled_by(alone.size, tier => {
-    mean = alone[tier].mean
     TierReport {
-      rate: 1.0 / mean,
-      waits: if tier == 0 { alone[0] } else { waits.of_sample(seen[tier].waits, mean) },
+      rate: chances[tier].rate(),
+      waits: if tier == 0 { alone[0] } else { waits.of_sample(seen[tier].waits, alone[tier].mean) },
       late_share: F64(seen[tier].late) / F64(samples),
     }
   })

@@ -148,6 +148,21 @@ pub proof fn never_falls(shape: Shape, start: F64, fewer: Size, more: Size) {
   }
 }
 
+pub proof fn stays_level(shape: Shape, start: F64, misses: Size) {
+  require is_level(shape), 0.0 < start <= 1.0
+
+  claim chance_after(shape, start, misses) == start
+
+  match shape {
+    :flat | :linear => {}
+    :ramp(after, step) => prove step * F64(max(misses - after, 0)) == 0.0
+    :geometric(factor) => prove factor.pow(F64(misses)) == 1.0
+    :multiples(multiples) => if misses > 0 and multiples.size > 0 {
+      prove multiples[min(misses, multiples.size) - 1] == 1.0
+    }
+  }
+}
+
 proof fn scaling_keeps_order(start: F64, low: F64, high: F64) {
   require 0.0 <= start <= 1.0, 1.0 <= low <= high, start > 0.0 or high <= F64.max_value()
 

@@ -56,6 +56,9 @@ test "nor is the next power, even of a factor so near 1 that rounding could swap
   }
 }
 
+// And this is what the proof that level odds are exactly the rate takes as given.
+test "every power of 1 is 1" (misses: Size) { expect F64(1.0).pow(F64(misses)) == 1.0 }
+
 test "a refusal says what's wrong" {
   expect "{BadShape.step}" == "a ramp's step must be from 0 to 1"
   expect "{BadShape.factor}" == "a geometric shape's factor must be finite, and at least 1"

@@ -178,7 +178,7 @@ pub fn Tiers.forecast(
 pub fn Tiers.report(self, samples: Size = 1_000_000) -> List<TierReport> {
   require samples >= 1, "a report needs at least one sample"
 
-  report.of_tiers(@chances.map(chance => chance.waits()), samples)
+  report.of_tiers(@chances, samples)
 }
 
 // Settles a draw by paying one win of the rarest tier that's owed any.

@@ -37,6 +37,8 @@ pub type Waits {
   // How many simulated waits `chance_within` and `quantile` are estimated from, or none if they're
   // calculated. The mean is always calculated.
   pub readonly samples: Size?,
+  // The share of waits that are one draw long. Taking it from 1 and back again would round it.
+  at_once: F64,
   // These are in order, and a draw that falls between two of them never wins.
   stretches: List<Stretch>,
 }
@@ -71,7 +73,7 @@ pub fn of_climb(chance_after: fn(Size) -> F64, smooth_from: Size = 0) -> Waits {
 
   longest_drought = first_where(0, Size.largest(), drought => chance_after(drought) == 1.0)
   longest = if longest_drought < Size.largest() { some(longest_drought + 1) } else { none }
-  Waits { mean, longest, samples: none, stretches }
+  Waits { mean, longest, samples: none, at_once: chance_after(0), stretches }
 }
 
 // Estimates the waits from a sample of them, when only their mean can be calculated. `counts`
@@ -89,7 +91,8 @@ pub fn of_sample(counts: Map<Int, Int>, mean: F64) -> Waits {
     remaining -= equal.value
   }
 
-  Waits { mean, longest: none, samples, stretches }
+  at_once = F64(counts.get(1) else 0) / F64(samples)
+  Waits { mean, longest: none, samples, at_once, stretches }
 }
 
 // Picks a wait at random, without running its draws.
@@ -99,10 +102,12 @@ pub fn pick(waits: Waits, edit rng: Rng) -> Int {
 
 // The chance that the next win comes within this many draws of the last one.
 pub fn Waits.chance_within(self, draws: Int) -> F64 {
+  if draws == 1 { return @at_once }
+
   begun = @stretches.partition_point(stretch => stretch.misses < draws)
   if begun == 0 { return 0.0 }
   stretch = @stretches[begun - 1]
-  1.0 - stretch.reach_after(min(draws - stretch.misses, stretch.draws))
+  max(1.0 - stretch.reach_after(min(draws - stretch.misses, stretch.draws)), @at_once)
 }
 
 // The fewest draws that cover this share of the waits, so 0.5 gives the median. For all of the
@@ -110,8 +115,11 @@ pub fn Waits.chance_within(self, draws: Int) -> F64 {
 pub fn Waits.quantile(self, share: F64) -> Int {
   require 0.0 < share < 1.0, "a share must be above 0 and below 1"
 
+  if share <= @at_once { return 1 }
+
   // The last stretch that begins with too few of the waits covered is the one that covers them.
   begun = @stretches[1..].partition_point(stretch => 1.0 - stretch.reach < share)
   stretch = @stretches[begun]
-  stretch.misses + first_where(1, stretch.draws, n => 1.0 - stretch.reach_after(n) >= share)
+  into = first_where(1, stretch.draws, n => 1.0 - stretch.reach_after(n) >= share)
+  max(stretch.misses + into, 2)
 }
