@@ -528,6 +528,23 @@ test "a tolerance that isn't above 0 is refused" {
   ) fails BadForecast.tolerance_out_of_range(_)
 }
 
+test "so is one that's too small to reach, for any tier" {
+  tolerance = each(0.000001, 0.00009, F64(0.0001).nextafter(0.0))
+  expect loot()
+      .forecast(on_misses([0, 0]), each(0, 1), tolerance) fails BadForecast.tolerance_out_of_range(
+        named
+      )
+    and named == tolerance
+}
+
+test "any tolerance from 0.0001 up is accepted" {
+  expect loot().forecast(on_misses([0, 0]), 1, 0.0001).countdown() == 10
+
+  careless = loot().forecast(on_misses([0, 0]), 1, each(1.0, F64.max_value(), F64.infinity()))
+  expect is_estimate_of(careless.chance(10), 0.997390, 0.05)
+  expect is_estimate_of(careless.expected_wins(100), 12.623448, 0.05)
+}
+
 test "a number of draws that's out of range is refused" {
   forecast = loot().forecast(on_misses([0, 0]), each(0, 1))
   draws = each(10_001, -1, Int.max_value())

@@ -108,6 +108,16 @@ fn check_end_of_a_debt() {
   }
 }
 
+fn check_close_estimate() {
+  loot = Tiers.new([
+    Chance.new(0.016, :ramp(after: 72, step: 0.06), limit: 89),
+    Chance.new(0.13, :linear, limit: 9),
+  ])
+
+  epic = loot.forecast(loot.new_counter(), 1, tolerance: 0.001)
+  check("an epic in 10 draws, to 0.001", 0.997390, 0.001, () => epic.chance(10).value)
+}
+
 // What a game shows after every draw.
 fn check_every_draw() {
   loot = Tiers.new([
@@ -137,5 +147,6 @@ fn main() {
   check_lower_tiers()
   check_slowest_hundred()
   check_end_of_a_debt()
+  check_close_estimate()
   check_every_draw()
 }
