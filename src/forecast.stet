@@ -44,7 +44,9 @@ pub type Forecast {
   chances: List<Chance>,
   tallies: List<Tally>,
   tolerance: F64,
-} where 1 <= chances.size == tallies.size and tolerance > 0.0
+} where 1 <= chances.size == tallies.size
+  // However a forecast was made, a chance takes no more than about half a billion participants.
+  claim @tolerance >= 0.0001
 
 // The forecast for the last of these tiers.
 pub fn of_last(
@@ -52,7 +54,8 @@ pub fn of_last(
   tallies: [Tally],
   tolerance: F64 = default_tolerance,
 ) -> Forecast {
-  require 1 <= chances.size == tallies.size, tolerance > 0.0
+  require 1 <= chances.size == tallies.size
+  proved require tolerance >= 0.0001
 
   Forecast { chances, tallies, tolerance }
 }
