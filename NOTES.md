@@ -66,7 +66,8 @@ None.
   first, and a win that's displaced past the last draw doesn't.
 - A forecast takes any counter that a draw accepts, and from 0 to 10,000 draws. It refuses other
   numbers of draws, a tier that doesn't exist, a share that isn't above 0 and below 1, and a
-  tolerance that isn't above 0. Of a wrong counter and a wrong tier, the counter is refused first.
+  tolerance that isn't at least 0.0001, for any tier. Of a wrong counter and a wrong tier, the
+  counter is refused first.
 - With no limit, a draw still wins after 2^56 misses, where a counter's range ends. That only gives
   a countdown by itself once it's within 10,000 draws.
 - Asking for no wins, or fewer, has a chance of 1 and a budget of 0 draws.

@@ -179,9 +179,9 @@ For a single chance, it's `chance.forecast(misses)`.
 | `countdown()` | The fewest draws that are certain to pay this tier or a rarer one, or none |
 
 A win counts on the draw that pays it. So wins that are owed count, one to a draw and rarest first,
-and one that's displaced past the last draw doesn't. `draws` is from 0 to 10,000, and a share is
-above 0 and below 1. Anything else fails with `BadForecast`, as does a tier that doesn't exist. A
-counter with the wrong number of tiers fails with `WrongCounter`.
+and one that's displaced past the last draw doesn't. `draws` is from 0 to 10,000, a share is
+above 0 and below 1, and a tolerance is at least 0.0001. Anything else fails with `BadForecast`, as
+does a tier that doesn't exist. A counter with the wrong number of tiers fails with `WrongCounter`.
 
 The countdown is exact. `or_better`, and everything for a single chance or the rarest tier, is
 calculated to within one in a billion. A lower tier's `chance`, `expected_wins` and `budget` are

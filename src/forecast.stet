@@ -11,6 +11,9 @@ pub const most_draws = 10_000
 
 pub const default_tolerance = 0.01
 
+// A tenth of the tolerance takes 100 times as long, and this one takes minutes for ten draws.
+pub const least_tolerance = 0.0001
+
 // The highest chance that's given for something that could still fail to happen.
 const almost_certain = 1.0 - F64.epsilon() / 2.0
 
@@ -30,7 +33,9 @@ pub BadForecast is Shown {
       :no_such_tier(tier) => "there's no tier {tier}"
       :draws_out_of_range(draws) => "a forecast covers 0 to {most_draws} draws, and not {draws}"
       :share_out_of_range(share) => "a share must be above 0 and below 1, and not {share}"
-      :tolerance_out_of_range(tolerance) => "a tolerance must be above 0, and not {tolerance}"
+      :tolerance_out_of_range(tolerance) => {
+        "a tolerance must be at least {least_tolerance}, and not {tolerance}"
+      }
     }
   }
 }
@@ -55,7 +60,7 @@ pub fn of_last(
   tolerance: F64 = default_tolerance,
 ) -> Forecast {
   require 1 <= chances.size == tallies.size
-  proved require tolerance >= 0.0001
+  proved require tolerance >= least_tolerance
 
   Forecast { chances, tallies, tolerance }
 }

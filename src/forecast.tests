@@ -529,11 +529,9 @@ test "a tolerance that isn't above 0 is refused" {
 }
 
 test "so is one that's too small to reach, for any tier" {
-  tolerance = each(0.000001, 0.00009, F64(0.0001).nextafter(0.0))
-  expect loot()
-      .forecast(on_misses([0, 0]), each(0, 1), tolerance) fails BadForecast.tolerance_out_of_range(
-        named
-      )
+  (tier, tolerance) = (each(0, 1), each(0.000001, 0.00009, F64(0.0001).nextafter(0.0)))
+  (tiers, counter) = (loot(), on_misses([0, 0]))
+  expect tiers.forecast(counter, tier, tolerance) fails BadForecast.tolerance_out_of_range(named)
     and named == tolerance
 }
 
@@ -571,5 +569,6 @@ test "a refusal says what's wrong" {
   expect "{BadForecast.no_such_tier(2)}" == "there's no tier 2"
   expect "{BadForecast.draws_out_of_range(-1)}" == "a forecast covers 0 to 10000 draws, and not -1"
   expect "{BadForecast.share_out_of_range(1.0)}" == "a share must be above 0 and below 1, and not 1"
-  expect "{BadForecast.tolerance_out_of_range(0.0)}" == "a tolerance must be above 0, and not 0"
+  expect "{BadForecast.tolerance_out_of_range(0.0)}"
+    == "a tolerance must be at least 0.0001, and not 0"
 }

@@ -156,7 +156,7 @@ fn Tiers.check_fits(self, counter: Counter) fails WrongCounter {
 }
 
 // What the next draws hold of one tier, for the participant who has this counter. Estimates
-// are within the tolerance, or that share of themselves if they're above 1.
+// are within the tolerance, or that share of themselves if they're above 1. It's at least 0.0001.
 pub fn Tiers.forecast(
   self,
   counter: Counter,
@@ -164,12 +164,15 @@ pub fn Tiers.forecast(
   tolerance: F64 = forecast.default_tolerance,
 ) -> Forecast fails WrongCounter | BadForecast {
   claim succeeds
-    == (counter.tiers.size == @chances.size and 0 <= tier < @chances.size and tolerance > 0.0)
+    == (counter.tiers.size == @chances.size and 0 <= tier < @chances.size and tolerance >= 0.0001)
   claim if counter.tiers.size != @chances.size { fails WrongCounter(_) }
 
   @check_fits(counter)
   if not (0 <= tier < @chances.size) { fail BadForecast.no_such_tier(tier) }
-  if not (tolerance > 0.0) { fail BadForecast.tolerance_out_of_range(tolerance) }
+  if not (tolerance >= forecast.least_tolerance) {
+    fail BadForecast.tolerance_out_of_range(tolerance)
+  }
+
   forecast.of_last(@chances[..=tier], counter.tiers[..=tier], tolerance)
 }
 
