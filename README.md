@@ -44,10 +44,10 @@ The limit counts misses, so "guaranteed by the 90th draw" is `limit: 89`.
 `quantile(0.99)` and `chance_within(10)`. Its shares can be off by about 0.0000001, so use `after`
 for odds that are smaller than one in ten thousand.
 
-A chance that never climbs and has no limit is plain dice, whichever shape describes it. Its `start`,
-`after`, `rate()` and forecast for one draw are exactly the rate that you gave, and a share that
-equals the rate has a quantile of 1, and a budget of 1 for one win. A share that falls just on a
-later draw, as 0.36 does for a flat 0.2, may get that draw or the next.
+A chance that never climbs and has no limit is plain dice, whichever shape describes it. Its
+`start`, `after`, `rate()` and forecast for one draw are exactly the rate that you gave, and a share
+that equals the rate has a quantile of 1, and a budget of 1 for one win. A share that falls just on
+a later draw, as 0.36 does for a flat 0.2, may get that draw or the next.
 
 A limit of 9 wins at least one draw in ten by itself, so `Chance.new(0.05, limit: 9)` fails with
 `UnworkableRate { nearest: 0.1, obstacle: :limit }`. So does a rate that's lower than the shape's
@@ -196,22 +196,38 @@ possible may never come up among the simulated participants. Publish `after` or 
 are calculated.
 
 The answers of one forecast agree, estimated or not, and the same question always gets the same
-answer. Only a certain chance is exactly 1, and an estimate of some wins never is. A chance can be
-as high as 0.9999999999999999, so round down if you show one.
+answer. But estimated expected wins needn't be exactly the sum of the estimated chances. Only a
+certain chance is exactly 1, and an estimate of some wins never is. A chance can be as high as
+0.9999999999999999, so round down if you show one.
 
 | What it costs | 100 draws | 10,000 draws |
 |-|-|-|
-| The countdown and `or_better` | A few µs | Under 1 ms |
-| A single chance, or the rarest tier | Under 1 ms | Up to 2 s and 140 MB |
-| The lowest of two or three tiers | 0.04 s, and 0.6 s at worst | 5 to 8 s |
-| The lowest of 400 tiers | 0.3 s | 25 s |
+| `or_better` among three tiers | A few µs | 2 ms |
+| `or_better` among 400 tiers | Under 1 ms | 0.2 s |
+| A single chance, or the rarest tier | Under 1 ms | Up to 3 s and 140 MB |
+| The lowest of two or three tiers: a chance, from any counter | 0.04 s | 2 to 4 s |
+| Its expected wins | 0.04 s | 2 to 8 s |
+| Its expected wins at the end of a debt | Up to 1 s | Up to 10 minutes |
+| The lowest of 400 tiers: a chance, from any counter | 0.6 s | 20 s and 65 MB |
+| Its expected wins | 0.6 s | 30 s |
+| Its expected wins at the end of a debt | Up to 15 s | Up to about 90 minutes |
 
-A budget costs a few times as much as a chance for the draws that it finds, or as one for 100 draws
-if it finds fewer. One that's none takes up to 4 s when calculated, and 12 s among three tiers. A
-tenth of the tolerance takes 100 times as long. An estimate's memory grows with its tiers times its
-draws. A chance or a budget costs the same from any counter. Expected wins are slower for draws that
-end about when a large debt of rarer wins does, since it takes more participants to keep the
-tolerance there.
+Those are for one core, and the default tolerance. A tenth of the tolerance takes 100 times as long,
+so at 0.0001 a chance for ten draws takes about a minute, and one for 10,000 takes hours. Loosening
+it past 0.045 only speeds up expected wins. An estimate's time and memory grow with its tiers and
+its draws: among 4,000 tiers, a chance for 10,000 draws takes 17 s and 630 MB, even at 0.04.
+
+A budget costs up to four times as much as a chance for the draws that it finds, or as much as one
+for 100 draws if it finds fewer. One that's none takes up to 5 s when calculated, 10 s among three
+tiers, and a minute among 400. What's owed makes no difference to the cost of a chance, or of a
+budget that finds as many draws. A countdown takes microseconds.
+
+**Expected wins are slow when the draws end about where a large debt of rarer wins does.** Most
+participants then get none and a few get dozens, so it takes many more of them to keep the
+tolerance. Far fewer or far more draws from the same counter cost the usual. The worst is an answer
+of about 1, as for 10,000 draws with 10,000 of the last tier owed, and 3,453 of the first among
+three flat tiers of 0.3333, or 274 among 400 of 0.00249. At a tolerance of 0.1 those take 6 s and a
+minute, and the 90 minutes is scaled from that. slow/costs.stet times these.
 
 ## In a real program
 
@@ -294,6 +310,8 @@ within one part in a million of the target, and the start and the floor are from
   known, and with real draws.
 - A forecast's chances, expected wins and budgets, any `or_better` below 1, and that they all agree.
   They're compared with an exact model of the real draws, and at 10,000 draws with plain dice.
+- That estimates keep their tolerance near the end of a debt, and that a debt doesn't slow a chance
+  or a budget. Both are tried on drawn tables, against exact answers and a newcomer's times.
 - That plain dice show exactly their rate in `rate()`, their waits and their forecast for one draw.
 - That a climb which reaches 1 more than 10,000 draws away gives a countdown.
 - That `Tiers.draw` gives each tier a separate float from the generator, and that a draw takes no

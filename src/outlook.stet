@@ -12,7 +12,7 @@ pub data Outlook {
   // The expected wins are no higher than this.
   highest_mean: F64,
   // The rare participants who are paid far more than the rest are ahead by about this many wins at
-  // most. So each expected win that's owed to them adds no more than this to the variance.
+  // most. So each expected win that comes from them adds no more than this to the variance.
   windfall: F64,
 }
 
@@ -21,8 +21,8 @@ pub fn Outlook.new(chances: [Chance], tallies: [Tally], draws: Size) -> Outlook 
 
   last = chances.size - 1
 
-  // The last tier is only paid on draws that the rarer ones leave free. This is how many they can
-  // be expected to, and is below 0 if their debt should outlast the draws.
+  // The last tier is only paid on draws that the rarer ones leave free. This is about how many, and
+  // is below 0 if their debt should outlast the draws.
   var free = F64(draws)
   for tier in 0..last {
     free -= F64(tallies[tier].owed) + fewest_earned(chances[tier], draws)
@@ -32,7 +32,7 @@ pub fn Outlook.new(chances: [Chance], tallies: [Tally], draws: Size) -> Outlook 
   deviation = chances.sum(chance => most_earned(chance, draws)).sqrt()
   by_luck = deviation * (pi / 2.0).sqrt() * (-(min(free, 0.0) / deviation).powi(2) / 2.0).exp()
 
-  // Nor can the tier be paid more than its own wins, of which the lucky have one more than most.
+  // The tier is never paid more than its own wins. Those who are paid any average one more at most.
   own = F64(tallies[last].owed) + most_earned(chances[last], draws) + 1.0
   Outlook { highest_mean: max(free, 0.0) + by_luck, windfall: min(deviation, own) }
 }
