@@ -142,6 +142,8 @@ pub proof fn never_falls(shape: Shape, start: F64, fewer: Size, more: Size) {
       (early, late) = (min(fewer, multiples.size), min(more, multiples.size))
       if late > 0 {
         low = if early == 0 { 1.0 } else { multiples[early - 1] }
+
+        // So the later multiple scales the start at least as much.
         scaling_keeps_order(start, low, multiples[late - 1])
       }
     }
