@@ -1,6 +1,7 @@
 // The figures that README.md quotes, and what callers rely on.
 
 import random { Rng }
+import ./test/support/samples { legendary, loot }
 
 test "the README's single chance" {
   expect Chance.new(0.2, :linear, limit: 9).start.to_fixed(4) == "0.0550"
@@ -9,19 +10,13 @@ test "the README's single chance" {
 }
 
 test "the README's tiers" {
-  loot = Tiers.new([
-    Chance.new(0.016, :ramp(after: 72, step: 0.06), limit: 89),
-    Chance.new(0.13, :linear, limit: 9),
-  ])
-
-  expect loot.report().map(tier => (tier.rate.to_fixed(3), tier.waits.quantile(0.99)))
+  expect loot().report().map(tier => (tier.rate.to_fixed(3), tier.waits.quantile(0.99)))
     == [("0.016", 83), ("0.130", 10)]
 }
 
 test "the README's lucky draw" {
-  legendary = Chance.new(0.016, :ramp(after: 72, step: 0.06), limit: 89)
-  expect legendary.after(75).to_fixed(3) == "0.186"
-  expect legendary.after(75, luck: Luck.new(2.0)).to_fixed(3) == "0.372"
+  expect legendary().after(75).to_fixed(3) == "0.186"
+  expect legendary().after(75, luck: Luck.new(2.0)).to_fixed(3) == "0.372"
   expect Luck.new(0.0) fails BadLuck(_)
 }
 
@@ -43,19 +38,14 @@ test "a program that gives no luck has no new failure to handle" {
 }
 
 test "the README's forecast" {
-  loot = Tiers.new([
-    Chance.new(0.016, :ramp(after: 72, step: 0.06), limit: 89),
-    Chance.new(0.13, :linear, limit: 9),
-  ])
-
   counter = Counter { tiers: [Tally { misses: 70 }, Tally {}] }
-  legendary = loot.forecast(counter, 0)
-  expect legendary.countdown() == 20 and legendary.budget(3, 0.9).value == 166
-  expect legendary.expected_wins(10).value.to_fixed(2) == "0.89"
+  legendaries = loot().forecast(counter, 0)
+  expect legendaries.countdown() == 20 and legendaries.budget(3, 0.9).value == 166
+  expect legendaries.expected_wins(10).value.to_fixed(2) == "0.89"
 
-  epic = loot.forecast(counter, 1)
-  two: Figure<F64> = epic.chance(10, wins: 2)
-  expect epic.or_better(5).to_fixed(2) == "0.39"
+  epics = loot().forecast(counter, 1)
+  two: Figure<F64> = epics.chance(10, wins: 2)
+  expect epics.or_better(5).to_fixed(2) == "0.39"
   expect two.is_estimate and two.value.to_fixed(1) == "0.1"
 }
 

@@ -1,5 +1,6 @@
 import random { Rng }
 import ./luck { BadLuck }
+import /test/support/samples { epic, legendary, six_places, worst_roll }
 
 // The long-run rate, multiplied out one draw at a time.
 fn plain_rate(chance: Chance, luck: Luck = ordinary) -> F64 {
@@ -244,8 +245,6 @@ test "the odds that draws use never fall, however long the drought" {
   }
 }
 
-const worst_roll = 1.0 - F64.epsilon() / 2.0
-
 test "the unluckiest participant wins right after the limit, every time" {
   chance = Chance.new(0.3, :flat, limit: 3)
   var misses: Size = 0
@@ -305,11 +304,6 @@ test "multiples that rise in stairs too low to end a stretch keep their rate" {
   stairs = List.filled_by(40_000, misses => 1.0 + rise * F64(misses / width))
   expect (plain_rate(Chance.new(rate, :multiples(stairs))) / rate).is_near(1.0, 1e-7)
 }
-
-// The figures for luck are given to six places.
-const six_places = 5e-7
-
-fn legendary() -> Chance { Chance.new(0.016, :ramp(after: 72, step: 0.06), limit: 89) }
 
 // Whether a draw wins, and the misses that it leaves.
 fn outcome(chance: Chance, saved: Size, roll: Roll, luck: Luck = ordinary) -> (Bool, Size) {
@@ -395,11 +389,7 @@ test "a refused luck leaves the misses and the generator as they were" {
 }
 
 test "lasting luck moves the long-run rate, though not in proportion" {
-  (chance, rate) = each(
-    (Chance.new(0.2, :flat), 0.4),
-    (Chance.new(0.13, :linear, limit: 9), 0.161917),
-    (legendary(), 0.019822),
-  )
+  (chance, rate) = each((Chance.new(0.2, :flat), 0.4), (epic(), 0.161917), (legendary(), 0.019822))
 
   double = Luck(2.0)
   expect plain_rate(chance, double).is_near(rate, six_places)

@@ -3,16 +3,7 @@ import ./chance { Roll, UnworkableRate }
 import ./outlook { Outlook }
 import ./shape { Shape }
 import ./tiers { Counter, Tiers, WrongCounter }
-
-const unluckiest_roll = 1.0 - F64.epsilon() / 2.0
-
-fn legendary() -> Chance { Chance.new(0.016, :ramp(after: 72, step: 0.06), limit: 89) }
-
-fn loot() -> Tiers {
-  Tiers.new([legendary(), Chance.new(0.13, :linear, limit: 9)])
-}
-
-fn on_misses(misses: [Size]) -> Counter { Counter { tiers: misses.map(n => Tally { misses: n }) } }
+import /test/support/samples { legendary, loot, on_misses, six_places }
 
 fn owed_two_epics() -> Counter { Counter { tiers: [Tally { misses: 89 }, Tally { owed: 2 }] } }
 
@@ -100,7 +91,7 @@ test "a distant limit isn't promised if a rarer counter would run out sooner" {
 
 test "the unluckiest participant is paid just as the countdown runs out" (seed: u64) {
   game = small_game(seed)
-  rolls = List<Roll>.filled(game.counter.tiers.size, unluckiest_roll)
+  rolls = List<Roll>.filled(game.counter.tiers.size, samples.worst_roll)
   for tier in 0..rolls.size {
     var counter = copy game.counter
     paid = List.filled_by(1000, _ => game.tiers.draw_with(edit counter, rolls))
@@ -108,9 +99,6 @@ test "the unluckiest participant is paid just as the countdown runs out" (seed: 
     expect game.tiers.forecast(game.counter, tier).countdown() == first.map(draw => draw + 1)
   }
 }
-
-// The ticket gives its figures to six places.
-const six_places = 5e-7
 
 test "or better is exactly 1 from the countdown on" {
   newcomer = loot().forecast(on_misses([0, 0]), 1)
@@ -145,7 +133,7 @@ fn crowds(game: Game, draws: Size, is_counted: fn(Size) -> Bool) -> List<Crowd> 
           odds = chance.after(before.tiers[tier].misses)
           is_lucky = ((lucky_bits >> tier) & 1) == 1
           share *= if is_lucky { odds } else { 1.0 - odds }
-          rolls.push(if is_lucky { 0.0 } else { unluckiest_roll })
+          rolls.push(if is_lucky { 0.0 } else { samples.worst_roll })
         }
 
         if share == 0.0 { continue }

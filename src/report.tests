@@ -1,5 +1,6 @@
 import ./chance { Chance, Roll }
 import ./tiers { Counter, Tiers }
+import /test/support/samples { worst_roll }
 
 test "the rarest tier's waits are calculated, and are the same as alone" {
   gold = Chance.new(0.1, limit: 14)
@@ -94,7 +95,7 @@ fn draw_each(tiers: Tiers, tier: Size, crowd: Crowd) -> Outcome {
         odds = chance.after(before.tiers[roller].misses)
         is_lucky = ((lucky_bits >> roller) & 1) == 1
         share *= if is_lucky { odds } else { 1.0 - odds }
-        rolls.push(if is_lucky { 0.0 } else { 1.0 - F64.epsilon() / 2.0 })
+        rolls.push(if is_lucky { 0.0 } else { worst_roll })
       }
 
       // There's no end to what can be owed, so the least likely counters are dropped.

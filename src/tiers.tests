@@ -3,11 +3,7 @@ import codec
 import json { Json }
 import random
 import ./luck { BadLuck }
-
-const best_roll = 0.0
-const worst_roll = 1.0 - F64.epsilon() / 2.0
-
-fn flat_tiers(rates: [F64]) -> Tiers { Tiers.new(rates.map(rate => Chance.new(rate, :flat))) }
+import /test/support/samples { best_roll, flat_tiers, loot, on_misses, worst_roll }
 
 fn gold_and_silver() -> Tiers {
   Tiers.new([Chance.new(0.2, :flat, limit: 5), Chance.new(0.4, :flat, limit: 2)])
@@ -177,26 +173,16 @@ test "a refusal says what's wrong" {
     == "the counter has 3 tiers instead of 2"
 }
 
-fn loot() -> Tiers {
-  Tiers.new([
-    Chance.new(0.016, :ramp(after: 72, step: 0.06), limit: 89),
-    Chance.new(0.13, :linear, limit: 9),
-  ])
-}
-
-fn on_misses(legendary: Size, epic: Size) -> Counter {
-  Counter { tiers: [Tally { misses: legendary }, Tally { misses: epic }] }
-}
-
 test "one luck goes for every tier" {
   tiers = loot()
-  var counter = on_misses(75, 4)
-  expect tiers.draw_with(edit counter, [0.3, 0.15]) is none and counter == on_misses(76, 5)
+  var counter = on_misses([75, 4])
+  expect tiers.draw_with(edit counter, [0.3, 0.15]) is none and counter == on_misses([76, 5])
 
-  counter = on_misses(75, 4)
-  expect tiers.draw_with(edit counter, [0.1, 0.04], Luck(0.5)) == 1 and counter == on_misses(76, 0)
+  counter = on_misses([75, 4])
+  expect tiers.draw_with(edit counter, [0.1, 0.04], Luck(0.5)) == 1
+    and counter == on_misses([76, 0])
 
-  counter = on_misses(75, 4)
+  counter = on_misses([75, 4])
   expect tiers.draw_with(edit counter, [0.3, 0.15], Luck(2.0)) == 0
   expect counter.tiers == [Tally {}, Tally { owed: 1 }]
   expect tiers.draw_with(edit counter, [0.9, 0.9]) == 1
@@ -218,16 +204,16 @@ test "a luck of 1 changes nothing, and no luck changes what's taken from the gen
 test "a refused luck leaves the counter and the generator as they were" {
   factor = each(0.0, -1.0, F64.infinity(), F64.nan())
   tiers = loot()
-  var counter = on_misses(75, 4), rng = random.new(1), twin = random.new(1), refusals = 0
+  var counter = on_misses([75, 4]), rng = random.new(1), twin = random.new(1), refusals = 0
   _ = tiers.draw(edit counter, edit rng, Luck(factor)) catch BadLuck(_) { refusals += 1 }
   _ = tiers.draw_with(edit counter, [0.0, 0.0], Luck(factor)) catch BadLuck(_) { refusals += 1 }
-  expect refusals == 2 and counter == on_misses(75, 4) and rng.next() == twin.next()
+  expect refusals == 2 and counter == on_misses([75, 4]) and rng.next() == twin.next()
 }
 
 test "the worst luck keeps every guarantee, and pays what's owed" {
   tiers = loot()
   cursed = Luck(F64.from_bits(1))
-  var counter = on_misses(89, 9)
+  var counter = on_misses([89, 9])
   expect List.filled_by(3, _ => tiers.draw_with(edit counter, [worst_roll, worst_roll], cursed))
     == [0, 1, none]
 }

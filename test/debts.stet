@@ -2,11 +2,10 @@
 
 import pity { Chance, Counter, Forecast, Tally, Tiers }
 import random
+import ./support/samples { flat_tiers }
 
 data WrongAnswer { question: Text, answer: F64 }
 data TooSlow { question: Text, took: Duration, newcomer_took: Duration }
-
-fn flat_tiers(rates: [F64]) -> Tiers { Tiers.new(rates.map(rate => Chance.new(rate, :flat))) }
 
 fn counter_of(misses: [Size], owed: [Size]) -> Counter {
   Counter { tiers: List.filled_by(owed.size, at => Tally { misses: misses[at], owed: owed[at] }) }

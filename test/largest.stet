@@ -1,6 +1,7 @@
 // Checks the largest forecasts against answers that are known, and prints how long each one takes.
 
 import pity { Chance, Counter, Tally, Tiers }
+import ./support/samples { epic, flat_tiers, legendary, loot, on_misses }
 
 data Mismatch { question: Text, answer: F64, truth: F64 }
 
@@ -41,14 +42,14 @@ fn check_single_chances() {
   }
 
   // The debt and the new wins together about fill the draws, so some are left unpaid.
-  alone = Tiers.new([Chance.new(0.2, :flat)])
+  alone = flat_tiers([0.2])
   indebted = alone.forecast(Counter { tiers: [Tally { owed: 8000 }] }, 0)
   paid = mean_of(binomial(10_000, 0.2), earned => min(8000 + earned, 10_000))
   check("wins with 8,000 owed", paid, 1e-9, () => indebted.expected_wins(10_000).value)
 }
 
 fn check_lower_tiers() {
-  tiers = Tiers.new([Chance.new(0.01, :flat), Chance.new(0.1, :flat), Chance.new(0.3, :flat)])
+  tiers = flat_tiers([0.01, 0.1, 0.3])
   third = tiers.forecast(tiers.new_counter(), 2)
 
   // Less than one win is left owed on average, so this is nearly a plain chance of 0.3.
@@ -63,7 +64,7 @@ fn check_lower_tiers() {
 // These are the slowest questions about 100 draws among three tiers: the table is full, and a debt
 // of rarer wins ends at about the last draw. The lowest tier is paid on whatever draws are left.
 fn check_slowest_hundred() {
-  full = Tiers.new(List.filled(3, Chance.new(0.3333, :flat)))
+  full = flat_tiers([0.3333, 0.3333, 0.3333])
   counter = Counter { tiers: [Tally { owed: 38 }, Tally {}, Tally { owed: 100 }] }
 
   // The rarer two leave as many draws as their debt has ever gone below 0.
@@ -86,7 +87,7 @@ fn check_slowest_hundred() {
 
 // Here nearly everyone is still paying off rarer wins, and the few who aren't get dozens of these.
 fn check_end_of_a_debt() {
-  tiers = Tiers.new([Chance.new(0.13, :flat)] + List.filled(3, Chance.new(0.22, :flat)))
+  tiers = flat_tiers([0.13, 0.22, 0.22, 0.22])
   counter = Counter {
     tiers: [
       Tally { misses: 7 },
@@ -109,23 +110,13 @@ fn check_end_of_a_debt() {
 }
 
 fn check_close_estimate() {
-  loot = Tiers.new([
-    Chance.new(0.016, :ramp(after: 72, step: 0.06), limit: 89),
-    Chance.new(0.13, :linear, limit: 9),
-  ])
-
-  epic = loot.forecast(loot.new_counter(), 1, tolerance: 0.001)
-  check("an epic in 10 draws, to 0.001", 0.997390, 0.001, () => epic.chance(10).value)
+  epics = loot().forecast(on_misses([0, 0]), 1, tolerance: 0.001)
+  check("an epic in 10 draws, to 0.001", 0.997390, 0.001, () => epics.chance(10).value)
 }
 
 // What a game shows after every draw.
 fn check_every_draw() {
-  loot = Tiers.new([
-    Chance.new(0.016, :ramp(after: 72, step: 0.06), limit: 89),
-    Chance.new(0.13, :linear, limit: 9),
-    Chance.new(0.3, :geometric(1.1)),
-  ])
-
+  tiers = Tiers.new([legendary(), epic(), Chance.new(0.3, :geometric(1.1))])
   check("a million countdowns, each with its or better", 1.0, 0.0, () => {
     var agreed = 0
     for draw in 0..1_000_000 {
@@ -133,7 +124,7 @@ fn check_every_draw() {
         tiers: [Tally { misses: draw % 90 }, Tally { misses: draw % 10 }, Tally {}],
       }
 
-      forecast = loot.forecast(counter, draw % 3)
+      forecast = tiers.forecast(counter, draw % 3)
       countdown = forecast.countdown() else panic("there's a limit")
       agreed += Int((forecast.or_better(10) == 1.0) == (countdown <= 10))
     }
