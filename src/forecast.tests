@@ -3,6 +3,7 @@ import ./chance { Roll, UnworkableRate }
 import ./outlook { Outlook }
 import ./shape { Shape }
 import ./tiers { Counter, Tiers, WrongCounter }
+import /test/support/rolls { Combination, every_combination }
 import /test/support/samples { legendary, loot, on_misses, six_places }
 
 fn owed_two_epics() -> Counter { Counter { tiers: [Tally { misses: 89 }, Tally { owed: 2 }] } }
@@ -118,7 +119,7 @@ test "no draws win nothing, even if a win is owed" {
 
 // An exact model of a huge crowd who all began with the same counter, as the share of them that has
 // each counter and has been paid each number of wins. It uses the real draws, with every
-// combination of luck, and none of the forecast's code.
+// combination of rolls, and none of the forecast's code.
 type Crowd = Map<(Counter, Int), F64>
 
 // The crowd after each number of draws from 0 to `draws`. `is_counted` says which tiers are wins.
@@ -127,15 +128,7 @@ fn crowds(game: Game, draws: Size, is_counted: fn(Size) -> Bool) -> List<Crowd> 
   for done in 0..draws {
     var next = Crowd()
     for (before, wins), share_before in by_draw[done] {
-      for lucky_bits in 0..1 << before.tiers.size {
-        var share = share_before, rolls = List<Roll>()
-        for tier, chance in game.tiers.chances {
-          odds = chance.after(before.tiers[tier].misses)
-          is_lucky = ((lucky_bits >> tier) & 1) == 1
-          share *= if is_lucky { odds } else { 1.0 - odds }
-          rolls.push(if is_lucky { 0.0 } else { samples.worst_roll })
-        }
-
+      for Combination { rolls, share } in every_combination(game.tiers, before, share_before) {
         if share == 0.0 { continue }
 
         var counter = copy before

@@ -1,6 +1,6 @@
-import ./chance { Chance, Roll }
+import ./chance { Chance }
 import ./tiers { Counter, Tiers }
-import /test/support/samples { worst_roll }
+import /test/support/rolls { Combination, every_combination }
 
 test "the rarest tier's waits are calculated, and are the same as alone" {
   gold = Chance.new(0.1, limit: 14)
@@ -78,7 +78,7 @@ test "real draws have the waits and the late shares that are reported" {
 }
 
 // An exact model of a huge crowd of participants, as the share of them that has each counter. It
-// uses the real draws, with every combination of luck, and none of the report's code.
+// uses the real draws, with every combination of rolls, and none of the report's code.
 type Crowd = Map<Counter, F64>
 
 // The crowd after one more draw each, split by whether that paid the tier in question.
@@ -89,15 +89,7 @@ fn size_of(crowd: Crowd) -> F64 { crowd.values().sum() }
 fn draw_each(tiers: Tiers, tier: Size, crowd: Crowd) -> Outcome {
   var outcome = Outcome {}
   for before, share_before in crowd {
-    for lucky_bits in 0..1 << tiers.chances.size {
-      var share = share_before, rolls = List<Roll>()
-      for roller, chance in tiers.chances {
-        odds = chance.after(before.tiers[roller].misses)
-        is_lucky = ((lucky_bits >> roller) & 1) == 1
-        share *= if is_lucky { odds } else { 1.0 - odds }
-        rolls.push(if is_lucky { 0.0 } else { worst_roll })
-      }
-
+    for Combination { rolls, share } in every_combination(tiers, before, share_before) {
       // There's no end to what can be owed, so the least likely counters are dropped.
       if share < 1e-13 { continue }
 
