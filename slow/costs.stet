@@ -2,8 +2,7 @@
 // about 15 minutes, so run it by hand: `stet build slow/costs.stet -o tmp/costs && tmp/costs`.
 
 import pity { Chance, Counter, Forecast, Tally, Tiers }
-
-data Mismatch { question: Text, answer: F64, truth: F64 }
+import /test/support/checks { check, check_near }
 
 const draws = 10_000
 
@@ -50,28 +49,19 @@ fn mean_misses(size: Size, rate: F64, owed: Size) -> F64 {
   misses
 }
 
-fn timed<T, E>(question: Str, ask: fn() -> T fails E) -> T {
-  began = Clock.monotonic()
-  answer = ask()
-  Console.print("{question} took {Clock.monotonic() - began}")
-  answer
-}
-
 fn check_wins(setup: Table, tolerance: F64 = 0.01) {
-  question = "wins among {setup.size} tiers with {setup.rarer_owed} owed, to {tolerance},"
-  answer = timed(question, () => setup.forecast(tolerance).expected_wins(draws).value)
-  truth = setup.exact_wins()
-  Console.print("  {answer} for {truth}")
-  if not answer.is_near(truth, tolerance * max(truth, 1.0)) {
-    fail Mismatch { question, answer, truth }
-  }
+  question = "wins among {setup.size} tiers with {setup.rarer_owed} owed, to {tolerance}"
+  check_near(question, setup.exact_wins(), tolerance, () => {
+    setup.forecast(tolerance).expected_wins(draws).value
+  })
 }
 
 fn main() {
   crowded = Table { size: 400, rate: 0.00249 }
   check_wins(crowded)
-  budget = timed("a budget among 400 tiers", () => crowded.forecast().budget(30, 0.9).value)
-  if budget is not none { panic("the last tier only earns 25 wins on average") }
+
+  // The last tier only earns 25 wins on average.
+  _ = check("a budget for 30", it => it.value is none, () => crowded.forecast().budget(30, 0.9))
 
   // The end of each debt leaves a little more than the tolerance, and then about one win.
   check_wins(Table { ..crowded, rarer_owed: 350, own_owed: draws }, 0.05)

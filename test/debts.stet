@@ -2,66 +2,57 @@
 
 import pity { Chance, Counter, Forecast, Tally, Tiers }
 import random
+import ./support/checks { best_time, check, check_near, check_pace, is_within }
 import ./support/samples { flat_tiers }
-
-data WrongAnswer { question: Text, answer: F64 }
-data TooSlow { question: Text, took: Duration, newcomer_took: Duration }
 
 fn counter_of(misses: [Size], owed: [Size]) -> Counter {
   Counter { tiers: List.filled_by(owed.size, at => Tally { misses: misses[at], owed: owed[at] }) }
-}
-
-// Checks that an answer is from `low` to `high`, and returns how long it took.
-fn check<E>(question: Str, low: F64, high: F64, ask: fn() -> F64 fails E) -> Duration {
-  began = Clock.monotonic()
-  answer = ask()
-  took = Clock.monotonic() - began
-  Console.print("{question}: {answer} in {took}")
-  if not (low <= answer <= high) { fail WrongAnswer { question, answer } }
-  took
-}
-
-// Times are compared with a newcomer's, so that they mean the same on any machine.
-fn check_pace(question: Str, took: Duration, newcomer_took: Duration) {
-  if took > newcomer_took * 3 { fail TooSlow { question, took, newcomer_took } }
 }
 
 fn check_past_a_large_debt() {
   tiers = flat_tiers([0.25, 0.3, 0.4])
   newcomer = tiers.forecast(tiers.new_counter(), 2)
   last = tiers.forecast(counter_of([2, 0, 0], [0, 3057, 24_087]), 2)
-  below_one = F64(1.0).nextafter(0.0)
 
-  usual = check("a newcomer's chance", 0.99, below_one, () => newcomer.chance(10_000).value)
-  check_pace("chance", check("chance", 0.99, below_one, () => last.chance(10_000).value), usual)
+  usual = check("a newcomer's chance", is_nearly_certain, () => newcomer.chance(10_000).value)
+  check_pace("chance", check("chance", is_nearly_certain, () => last.chance(10_000).value), usual)
 
-  for_wins = check("wins", 1443.17 * 0.99, 1443.17 * 1.01, () => last.expected_wins(10_000).value)
+  for_wins =
+    check("wins", it => is_within(it, 1443.17, 0.01), () => last.expected_wins(10_000).value)
   check_pace("wins", for_wins, usual)
 
   var budget = 0
-  for_budget = check("budget", 6792.0, 6797.0, () => {
-    budget = last.budget(1, 0.5).value else panic("10,000 draws are enough")
-    F64(budget)
-  })
+  for_budget = check(
+    "budget",
+    it => 6792 <= it <= 6797,
+    () => {
+      budget = last.budget(1, 0.5).value else panic("10,000 draws are enough")
+      budget
+    },
+  )
 
   // Anyone's budget of this size costs about two chances.
   check_pace("budget", for_budget, usual * 2)
-  _ = check("chance at the budget", 0.5, 1.0, () => last.chance(budget).value)
-  _ = check("one draw short", 0.0, F64(0.5).nextafter(0.0), () => last.chance(budget - 1).value)
+  _ = check("chance at the budget", it => 0.5 <= it <= 1.0, () => last.chance(budget).value)
+  _ = check("one draw short", it => 0.0 <= it < 0.5, () => last.chance(budget - 1).value)
 }
 
-// The best of three tries, since other work on the machine can hold one up.
-fn time<T: Equal + Owned, E>(ask: fn() -> T fails E) -> Duration {
-  var best = 1h, answers = List<T>()
-  for _ in 0..3 {
-    began = Clock.monotonic()
-    answers.push(ask())
-    best = min(best, Clock.monotonic() - began)
-  }
+fn is_nearly_certain(chance: F64) -> Bool { 0.99 <= chance < 1.0 }
 
-  // Using the answers also keeps the compiler from dropping the work.
-  if answers.any(answer => answer != answers[0]) { panic("an answer changed") }
-  best
+// Here nearly everyone is still paying off rarer wins, and the few who aren't get dozens of these.
+fn check_end_of_a_debt() {
+  tiers = flat_tiers([0.13, 0.22, 0.22, 0.22])
+  counter = counter_of([7, 0, 1, 2], [0, 0, 4285, 13_350])
+  for (draws, tolerance, truth) in [
+    (9540, 0.05, 0.053613),
+    (9571, 0.05, 0.105572),
+    (9573, 0.05, 0.110139),
+    (9571, 0.06, 0.105572),
+  ] {
+    check_near("wins in {draws} draws, to {tolerance}", truth, tolerance, () => {
+      tiers.forecast(counter, 3, tolerance).expected_wins(draws).value
+    })
+  }
 }
 
 // Draws a table, and a debt of rarer wins that ends partway through the draws. Wherever it ends,
@@ -90,8 +81,8 @@ fn check_pace_of_any_debt(seed: Int) {
   budget = debtor.budget(1, 0.5).value else panic("the debt ends")
   check_pace(
     "budget {seed}",
-    time(() => debtor.budget(1, 0.5)),
-    time(() => newcomer.budget(rounded(F64(budget) * rate) + 1, 0.6)),
+    best_time(() => debtor.budget(1, 0.5)),
+    best_time(() => newcomer.budget(rounded(F64(budget) * rate) + 1, 0.6)),
   )
 }
 
@@ -101,7 +92,7 @@ fn compare<T: Equal + Owned, E>(
   newcomer: Forecast,
   ask: fn(Forecast) -> T fails E,
 ) {
-  check_pace(question, time(() => ask(debtor)), time(() => ask(newcomer)))
+  check_pace(question, best_time(() => ask(debtor)), best_time(() => ask(newcomer)))
 }
 
 fn rounded(number: F64) -> Int { number.round().to_int() else panic("it's small") }
@@ -109,4 +100,5 @@ fn rounded(number: F64) -> Int { number.round().to_int() else panic("it's small"
 fn main() {
   for seed in 0..10 { check_pace_of_any_debt(seed) }
   check_past_a_large_debt()
+  check_end_of_a_debt()
 }

@@ -1,18 +1,8 @@
 // Checks the largest forecasts against answers that are known, and prints how long each one takes.
 
 import pity { Chance, Counter, Tally, Tiers }
+import ./support/checks { check_near }
 import ./support/samples { epic, flat_tiers, legendary, loot, on_misses }
-
-data Mismatch { question: Text, answer: F64, truth: F64 }
-
-fn check<E>(question: Str, truth: F64, tolerance: F64, ask: fn() -> F64 fails E) {
-  began = Clock.monotonic()
-  answer = ask()
-  Console.print("{question}: {answer} in {Clock.monotonic() - began}")
-  if not answer.is_near(truth, tolerance * max(truth, 1.0)) {
-    fail Mismatch { question, answer, truth }
-  }
-}
 
 // The chance of each number of wins from 0 to `draws`, with plain dice.
 fn binomial(draws: Size, chance: F64) -> List<F64> {
@@ -37,15 +27,15 @@ fn check_single_chances() {
   for (rate, wins) in [(1e-9, 2), (0.008, 80), (0.5, 5000)] {
     dice = Chance.new(rate, :flat).forecast(0)
     truth = binomial(10_000, rate)[wins..].sum()
-    check("chance at {rate}", truth, 1e-9, () => dice.chance(10_000, wins).value)
-    check("wins at {rate}", 10_000.0 * rate, 1e-9, () => dice.expected_wins(10_000).value)
+    check_near("chance at {rate}", truth, 1e-9, () => dice.chance(10_000, wins).value)
+    check_near("wins at {rate}", 10_000.0 * rate, 1e-9, () => dice.expected_wins(10_000).value)
   }
 
   // The debt and the new wins together about fill the draws, so some are left unpaid.
   alone = flat_tiers([0.2])
   indebted = alone.forecast(Counter { tiers: [Tally { owed: 8000 }] }, 0)
   paid = mean_of(binomial(10_000, 0.2), earned => min(8000 + earned, 10_000))
-  check("wins with 8,000 owed", paid, 1e-9, () => indebted.expected_wins(10_000).value)
+  check_near("wins with 8,000 owed", paid, 1e-9, () => indebted.expected_wins(10_000).value)
 }
 
 fn check_lower_tiers() {
@@ -53,10 +43,10 @@ fn check_lower_tiers() {
   third = tiers.forecast(tiers.new_counter(), 2)
 
   // Less than one win is left owed on average, so this is nearly a plain chance of 0.3.
-  check("wins of a third tier", 3000.0, 0.01, () => third.expected_wins(10_000).value)
+  check_near("wins of a third tier", 3000.0, 0.01, () => third.expected_wins(10_000).value)
 
   // Half have 2990 wins by draw 9966, and 4 draws either way change that by 0.01.
-  check("budget of a third tier", 9966.0, 4.0 / 9966.0, () => {
+  check_near("budget of a third tier", 9966.0, 4.0 / 9966.0, () => {
     F64(third.budget(2990, 0.5).value else panic("10,000 draws are enough"))
   })
 }
@@ -82,42 +72,23 @@ fn check_slowest_hundred() {
   }
 
   truth = crowd.map((state, share) => F64(state.1) * share).sum()
-  check("slowest 100 draws", truth, 0.01, () => full.forecast(counter, 2).expected_wins(100).value)
-}
-
-// Here nearly everyone is still paying off rarer wins, and the few who aren't get dozens of these.
-fn check_end_of_a_debt() {
-  tiers = flat_tiers([0.13, 0.22, 0.22, 0.22])
-  counter = Counter {
-    tiers: [
-      Tally { misses: 7 },
-      Tally {},
-      Tally { misses: 1, owed: 4285 },
-      Tally { misses: 2, owed: 13_350 },
-    ],
-  }
-
-  for (draws, tolerance, truth) in [
-    (9540, 0.05, 0.053613),
-    (9571, 0.05, 0.105572),
-    (9573, 0.05, 0.110139),
-    (9571, 0.06, 0.105572),
-  ] {
-    check("wins in {draws} draws, to {tolerance}", truth, tolerance, () => {
-      tiers.forecast(counter, 3, tolerance).expected_wins(draws).value
-    })
-  }
+  check_near(
+    "slowest 100 draws",
+    truth,
+    0.01,
+    () => full.forecast(counter, 2).expected_wins(100).value,
+  )
 }
 
 fn check_close_estimate() {
   epics = loot().forecast(on_misses([0, 0]), 1, tolerance: 0.001)
-  check("an epic in 10 draws, to 0.001", 0.997390, 0.001, () => epics.chance(10).value)
+  check_near("an epic in 10 draws, to 0.001", 0.997390, 0.001, () => epics.chance(10).value)
 }
 
 // What a game shows after every draw.
 fn check_every_draw() {
   tiers = Tiers.new([legendary(), epic(), Chance.new(0.3, :geometric(1.1))])
-  check("a million countdowns, each with its or better", 1.0, 0.0, () => {
+  check_near("a million countdowns, each with its or better", 1.0, 0.0, () => {
     var agreed = 0
     for draw in 0..1_000_000 {
       counter = Counter {
@@ -137,7 +108,6 @@ fn main() {
   check_single_chances()
   check_lower_tiers()
   check_slowest_hundred()
-  check_end_of_a_debt()
   check_close_estimate()
   check_every_draw()
 }
