@@ -389,12 +389,18 @@ test "a refused luck leaves the misses and the generator as they were" {
 }
 
 test "lasting luck moves the long-run rate, though not in proportion" {
-  (chance, rate) = each((Chance.new(0.2, :flat), 0.4), (epic(), 0.161917), (legendary(), 0.019822))
+  (chance, factor, rate) = each(
+    (Chance.new(0.2, :flat), 2.0, 0.4),
+    (epic(), 2.0, 0.161917),
+    (legendary(), 2.0, 0.019822),
+    (epic(), 0.5, 0.114623),
+    (legendary(), 0.5, 0.014035),
+  )
 
-  double = Luck(2.0)
-  expect plain_rate(chance, double).is_near(rate, six_places)
+  luck = Luck(factor)
+  expect plain_rate(chance, luck).is_near(rate, six_places)
 
   var rng = random.new(1), misses: Size = 0, wins = 0
-  for _ in 0..1_000_000 { wins += Int(chance.draw(edit misses, edit rng, double)) }
+  for _ in 0..1_000_000 { wins += Int(chance.draw(edit misses, edit rng, luck)) }
   expect (F64(wins) / 1e6).is_near(rate, rate * 0.02)
 }

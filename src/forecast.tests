@@ -4,7 +4,7 @@ import ./outlook { Outlook }
 import ./shape { Shape }
 import ./tiers { Counter, Tiers, WrongCounter }
 import /test/support/rolls { Combination, every_combination }
-import /test/support/samples { legendary, loot, on_misses, six_places }
+import /test/support/samples { flat_tiers, legendary, loot, on_misses, six_places }
 
 fn owed_two_epics() -> Counter { Counter { tiers: [Tally { misses: 89 }, Tally { owed: 2 }] } }
 
@@ -404,6 +404,38 @@ test "the rarest tier's figures are what the real draws give" (seed: u64) {
       if share_with(crowd, wins) == 0.0 { expect chance.value == 0.0 }
     }
   }
+}
+
+test "a forecast describes the counter as it was when the forecast was made" {
+  tiers = loot()
+  var counter = on_misses([70, 0])
+  earlier = tiers.forecast(counter, 0)
+  for _ in 0..5 { expect tiers.draw_with(edit counter, [0.999, 0.999]) is none }
+  expect counter == on_misses([75, 5])
+
+  later = tiers.forecast(counter, 0)
+  expect earlier.countdown() == 20 and is_calculated(earlier.chance(10), 0.875586)
+  expect later.countdown() == 15 and is_calculated(later.chance(10), 0.998693)
+}
+
+test "the tolerance makes no difference to the rarest tier" {
+  close = loot().forecast(on_misses([70, 0]), 0, 0.0001)
+  rough = loot().forecast(on_misses([70, 0]), 0, 0.5)
+  expect is_calculated(close.expected_wins(10), 0.891018)
+  expect close.budget(3, 0.9) == Figure<Int?> { value: 166, is_estimate: false }
+  expect rough.expected_wins(10) == close.expected_wins(10)
+  expect rough.budget(3, 0.9) == close.budget(3, 0.9)
+}
+
+test "a commoner tier makes no difference to a forecast" {
+  of_two = flat_tiers([0.1, 0.2]).forecast(on_misses([0, 0]), 1)
+  (wins, twice) = (of_two.expected_wins(10), of_two.chance(10, wins: 2))
+  expect is_estimate_of(wins, 1.971431) and wins.value.is_near(1.977017, six_places)
+  expect is_estimate_of(twice, 0.616521) and twice.value.is_near(0.616724, six_places)
+
+  counter = Counter { tiers: [Tally {}, Tally {}, Tally { misses: 9, owed: 500 }] }
+  of_three = flat_tiers([0.1, 0.2, 0.3]).forecast(counter, 1)
+  expect of_three.expected_wins(10) == wins and of_three.chance(10, wins: 2) == twice
 }
 
 test "no wins are certain, and more wins than draws are impossible" {

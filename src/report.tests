@@ -1,6 +1,7 @@
 import ./chance { Chance }
 import ./tiers { Counter, Tiers }
 import /test/support/rolls { Combination, every_combination }
+import /test/support/samples { loot, six_places }
 
 test "the rarest tier's waits are calculated, and are the same as alone" {
   gold = Chance.new(0.1, limit: 14)
@@ -154,6 +155,12 @@ test "a report takes a million samples, and its shares are within 0.002 of an ex
 test "the same tiers always get the same report" {
   tiers = Tiers.new([Chance.new(0.2), Chance.new(0.3)])
   expect tiers.report(1000) == tiers.report(1000)
+}
+
+test "the default report gives the estimates that its fixed seeds lead to" {
+  epic = loot().report()[1]
+  expect epic.late_share.is_near(0.016116, six_places)
+  expect epic.waits.chance_within(5).is_near(0.233737, six_places)
 }
 
 test "a commoner tier doesn't change the reports on those above it" {

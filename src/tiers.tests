@@ -71,6 +71,19 @@ test "a counter for another number of tiers is refused, and left as it was" {
   expect counter == before
 }
 
+test "a draw that refuses a counter has still taken a float for each of its own tiers" {
+  var counter = on_misses([1, 2, 3]), rng = random.new(1), twin = random.new(1)
+  expect loot().draw(edit counter, edit rng) fails WrongCounter {
+    expected_tiers: 2,
+    found_tiers: 3,
+  }
+
+  expect counter == on_misses([1, 2, 3])
+
+  for _ in 0..2 { _ = twin.float() }
+  expect rng.next() == twin.next()
+}
+
 type Debt = Size where it <= 1_000_000
 
 test "a draw from a generator gives each tier the next roll, whatever is owed" (
@@ -130,6 +143,15 @@ test "counters that were saved by this version still load" {
   saved_bytes = codec.from_hex("818f4281ae61a2022248b3fc04000103") else panic("it's hex")
   expect json.try_decode<Player>(saved_json) == player
   expect bytes.try_decode<Player>(saved_bytes) == player
+}
+
+test "a number that's missing from a saved tally reads as 0" {
+  var counter = json.decode<Player>(`{"counter":{"tiers":[{"misses":4},{"owed":2}]}}`).counter
+  expect counter.tiers == [Tally { misses: 4, owed: 0 }, Tally { misses: 0, owed: 2 }]
+
+  tiers = loot()
+  expect List.filled_by(3, _ => tiers.draw_with(edit counter, [0.999, 0.999])) == [1, 1, none]
+  expect counter == on_misses([7, 3])
 }
 
 test "a guarantee that was displaced outlives its limit" {
@@ -226,4 +248,15 @@ test "wins that pile up while luck overfills a table are all paid afterward" {
   var paid = 0
   while tiers.draw_with(edit counter, [worst_roll, worst_roll]) == 1 { paid += 1 }
   expect paid == 1000
+}
+
+test "one lucky draw can earn all of 400 tiers, which are then paid in order" {
+  tiers = flat_tiers(List.filled(400, 0.002))
+  rolls = List<Roll>.filled(400, 0.999)
+  var counter = tiers.new_counter()
+  expect tiers.draw_with(edit counter, rolls, Luck(1000.0)) == 0
+  expect counter.tiers == [Tally {}] + List.filled(399, Tally { owed: 1 })
+
+  for tier in 1..400 { expect tiers.draw_with(edit counter, rolls) == tier }
+  expect tiers.draw_with(edit counter, rolls) is none
 }
