@@ -3,6 +3,7 @@
 pub module
 
 import ./src/chance
+import ./src/counter
 import ./src/forecast
 import ./src/luck
 import ./src/report
@@ -22,8 +23,8 @@ pub type NotARate = chance.NotARate
 pub type BadShape = shape.BadShape
 
 pub type Tiers = tiers.Tiers
-pub type Counter = tiers.Counter
-pub type Tally = tiers.Tally
+pub type Counter = counter.Counter
+pub type Tally = counter.Tally
 pub type TierReport = report.TierReport
 
 // What `Tiers.new` and a draw among tiers can fail with.

@@ -9,10 +9,11 @@ import bytes { Bytes }
 import json { Json }
 import random { Rng }
 import ./src/chance { Chance, Roll, odds_never_fall }
+import ./src/counter { Counter, Tally }
 import ./src/forecast { can_miss_until, is_certain_after, is_countdown, odds_rise }
 import ./src/luck { Luck, more_luck_scales_higher, scale_keeps_order }
 import ./src/shape { powers_rise }
-import ./src/tiers { Counter, Tally, Tiers, is_at_least, next_rolls }
+import ./src/tiers { Tiers, is_at_least, next_rolls }
 
 // A draw with no roll uses the run's generator.
 pub data LoneDraw { chance: Chance, roll: Roll?, luck: Luck }

@@ -1,11 +1,11 @@
 // One yes-or-no chance, calibrated to a long-run rate.
 
 import random { Rng }
+import ./counter { Tally }
 import ./forecast { Forecast }
 import ./luck { Luck, ordinary }
 import ./search { first_where }
 import ./shape as shapes { BadShape, Shape }
-import ./tiers { Tally }
 import ./waits { Waits }
 
 // A roll has 53 bits, so a draw's chance can be off by 2^-53. Below this rate, that would begin to

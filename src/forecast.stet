@@ -1,10 +1,10 @@
 // What one participant's next draws will pay of one tier, given their own counter.
 
 import ./chance { Chance, odds_never_fall }
+import ./counter { Tally }
 import ./payments
 import ./search { first_where }
 import ./shape
-import ./tiers { Tally }
 
 // The most draws that a forecast looks ahead.
 pub const most_draws = 10_000

@@ -1,8 +1,9 @@
 import random { Rng }
 import ./chance { Roll, UnworkableRate }
+import ./counter { Counter }
 import ./outlook { Outlook }
 import ./shape { Shape }
-import ./tiers { Counter, Tiers, WrongCounter }
+import ./tiers { Tiers, WrongCounter }
 import /test/support/rolls { Combination, every_combination }
 import /test/support/samples { flat_tiers, legendary, loot, on_misses, six_places }
 

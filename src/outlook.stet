@@ -6,7 +6,7 @@
 
 import math { pi }
 import ./chance { Chance }
-import ./tiers { Tally }
+import ./counter { Tally }
 
 pub data Outlook {
   // The expected wins are no higher than this.

@@ -5,9 +5,9 @@
 
 import random { Rng }
 import ./chance { Chance }
+import ./counter { Tally }
 import ./outlook { Outlook }
 import ./spread { Spread }
-import ./tiers { Tally }
 
 // Droughts and numbers of wins that are less likely than this are left out.
 const negligible = 1e-18

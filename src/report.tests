@@ -1,5 +1,6 @@
 import ./chance { Chance }
-import ./tiers { Counter, Tiers }
+import ./counter { Counter }
+import ./tiers { Tiers }
 import /test/support/rolls { Combination, every_combination }
 import /test/support/samples { loot, six_places }
 

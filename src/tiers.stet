@@ -6,6 +6,7 @@
 
 import random { Rng }
 import ./chance { Chance, Roll, rate_tolerance }
+import ./counter { Counter, Tally }
 import ./forecast { BadForecast, Forecast }
 import ./luck { Luck, ordinary }
 import ./report { TierReport }
@@ -25,16 +26,6 @@ spec fn leaves_room(chances: [Chance]) -> Bool {
 }
 
 spec fn promised_in_all(chances: [Chance]) -> F64 { chances.sum(chance => chance.target) }
-
-// All that has to be kept for a participant: a tally for each tier, rarest first.
-pub data Counter { tiers: List<Tally> }
-
-pub data Tally {
-  // The draws since this tier last earned a win, whether or not that was paid at once.
-  misses: Size = 0,
-  // The wins that rarer ones have displaced, and that haven't been paid yet.
-  owed: Size = 0,
-}
 
 pub type BadTiers =
   | empty
