@@ -4,6 +4,7 @@ import random { Rng }
 import ./counter { Tally }
 import ./forecast { Forecast }
 import ./luck { Luck, ordinary }
+import ./odds { Odds }
 import ./search { first_where }
 import ./shape as shapes { BadShape, Shape }
 import ./waits { Waits }
@@ -141,8 +142,7 @@ pub fn Chance.new(rate: F64, shape: Shape = :linear, limit: Size? = none) -> Cha
 
   if rate > 1.0 { fail UnworkableRate { nearest: 1.0, obstacle: :above_one } }
 
-  var chance = Chance { target: rate, start: 0.0, shape, limit }
-  chance.start = chance.solve_start()
+  chance = Chance { target: rate, start: solve_start(rate, shape, limit), shape, limit }
   if not chance.rate().is_near(rate, rate * rate_tolerance) { panic("calibration missed its rate") }
   prove every misses in 0..Size.largest() {
     if limit is none and shapes.is_level(shape) { chance.after(misses) == rate }
@@ -175,8 +175,6 @@ spec fn can_leave_wins_to(limit: Size, shape: Shape) -> Bool {
     and shapes.chance_after(shape, 0.0, max(limit - 1, 0)) == 0.0
     and 1.0 / F64(limit + 1) >= 1e-9
 }
-
-fn Chance.rate_from(self, start: F64) -> F64 { Chance { ..self, start }.rate() }
 
 // The rate from which every higher one is workable, and what stands in the way of those just below.
 fn floor_of(shape: Shape, limit: Size?) -> UnworkableRate {
@@ -211,7 +209,7 @@ fn floor_of(shape: Shape, limit: Size?) -> UnworkableRate {
 fn rate_of_climb(shape: Shape, limit: Size?) -> Rate {
   proved require shapes.is_sound(shape)
 
-  Chance { target: 0.0, start: F64.smallest_normal(), shape, limit }.rate()
+  Odds { start: F64.smallest_normal(), shape, limit }.rate()
 }
 
 // What a start of 0 pays, if that leaves every win to the limit and isn't too rare.
@@ -224,21 +222,25 @@ fn rate_of_limit_alone(shape: Shape, limit: Size?) -> F64? {
 
 // Finds the lowest start that reaches the target. Positive floats are in the same order as their
 // bits, so bisecting those takes 62 steps whether the answer is 0.3 or 1e-200.
-fn Chance.solve_start(self) -> F64 {
-  claim if @limit is none and shapes.is_level(@shape) and 0.0 < @target <= 1.0 { result == @target }
+fn solve_start(target: F64, shape: Shape, limit: Size?) -> F64 {
+  claim if limit is none and shapes.is_level(shape) and 0.0 < target <= 1.0 { result == target }
 
-  proof if shapes.is_level(@shape) and 0.0 < @target <= 1.0 {
-    shapes.stays_level(@shape, @target, Size.largest() - 1)
+  proof if shapes.is_level(shape) and 0.0 < target <= 1.0 {
+    shapes.stays_level(shape, target, Size.largest() - 1)
   }
 
   // A start just below 1 has a rate that rounds to 1, but could miss.
-  if @target == 1.0 { return 1.0 }
-  if Chance { ..self, start: @target }.is_plain_dice() { return @target }
+  if target == 1.0 { return 1.0 }
+  if Odds { start: target, shape, limit }.is_plain_dice() { return target }
 
-  found =
-    first_where(0, Int(F64(1.0).bits()), bits => @rate_from(F64.from_bits(u64(bits))) >= @target)
+  found = first_where(0, Int(F64(1.0).bits()), bits => {
+    Odds { start: F64.from_bits(u64(bits)), shape, limit }.rate() >= target
+  })
+
   F64.from_bits(u64(found))
 }
+
+fn Chance.odds(self) -> Odds { Odds { start: @start, shape: @shape, limit: @limit } }
 
 // The chance of winning the next draw, after this many misses in a row.
 pub fn Chance.after(self, misses: Size, luck: Luck = ordinary) -> F64 {
@@ -254,9 +256,7 @@ pub fn Chance.after(self, misses: Size, luck: Luck = ordinary) -> F64 {
   // Luck scales it, up to 1, but can't spoil a certain win.
   claim result == if plain == 1.0 { 1.0 } else { min(plain * luck.factor, 1.0) }
 
-  // With no limit, the end of the counter's range serves as one, so that it can't overflow.
-  if misses >= (@limit else Size.largest()) { return 1.0 }
-  luck.scale(shapes.chance_after(@shape, @start, misses))
+  luck.scale(@odds().after(misses))
 }
 
 // A miss never makes the odds worse.
@@ -301,17 +301,10 @@ pub spec fn Chance.is_guaranteed(self, misses: Int) -> Bool {
 }
 
 // The share of draws that win in the long run, worked out from the chances that draws use.
-pub fn Chance.rate(self) -> F64 {
-  if @is_plain_dice() { @start } else { 1.0 / @waits().mean }
-}
-
-// Whether every draw has the same chance. That chance is then the rate, which a sum would round.
-fn Chance.is_plain_dice(self) -> Bool { @limit is none and @after(Size.largest() - 1) == @start }
+pub fn Chance.rate(self) -> F64 { @odds().rate() }
 
 // How many draws it takes to get from one win to the next, or for a newcomer to get the first.
-pub fn Chance.waits(self) -> Waits {
-  waits.of_climb(misses => @after(misses), shapes.smooth_from(@shape))
-}
+pub fn Chance.waits(self) -> Waits { @odds().waits() }
 
 // What the next draws hold for a participant who's on this many misses.
 pub fn Chance.forecast(self, misses: Size) -> Forecast {
