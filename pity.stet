@@ -6,6 +6,7 @@ import ./src/chance
 import ./src/counter
 import ./src/forecast
 import ./src/luck
+import ./src/refusal
 import ./src/report
 import ./src/shape
 import ./src/tiers
@@ -17,9 +18,9 @@ pub type Shape = shape.Shape
 pub type Waits = waits.Waits
 
 // What `Chance.new` can fail with.
-pub type UnworkableRate = chance.UnworkableRate
-pub type Obstacle = chance.Obstacle
-pub type NotARate = chance.NotARate
+pub type UnworkableRate = refusal.UnworkableRate
+pub type Obstacle = refusal.Obstacle
+pub type NotARate = refusal.NotARate
 pub type BadShape = shape.BadShape
 
 pub type Tiers = tiers.Tiers

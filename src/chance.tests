@@ -14,7 +14,7 @@ fn plain_rate(chance: Chance, luck: Luck = ordinary) -> F64 {
   1.0 / mean_wait
 }
 
-fn refusal(rate: F64, shape: Shape, limit: Size? = none) -> UnworkableRate? {
+fn refusal_of(rate: F64, shape: Shape, limit: Size? = none) -> UnworkableRate? {
   _ = Chance.new(rate, shape, limit) catch UnworkableRate(e) { return e }
   none
 }
@@ -57,7 +57,7 @@ test "a rate of 1 is certain" {
 test "a rate below what the limit pays is refused" {
   shape: Shape = each(:flat, :linear, :geometric(2.0), :multiples([2.0, 9.0]))
   rate = each(0.099, 0.0, -1.0, -F64.infinity())
-  expect refusal(rate, shape, limit: 9) == UnworkableRate { nearest: 0.1, obstacle: :limit }
+  expect refusal_of(rate, shape, limit: 9) == UnworkableRate { nearest: 0.1, obstacle: :limit }
 }
 
 test "at exactly the rate that the limit pays, only the limit wins" {
@@ -67,7 +67,7 @@ test "at exactly the rate that the limit pays, only the limit wins" {
 
 test "any limit offers just its own rate, unless that's too rare" (limit: Size) {
   by_limit = 1.0 / F64(limit + 1)
-  refused = refusal(by_limit.nextafter(0.0), each(:flat, :linear, :multiples([2.0, 9.0])), limit)
+  refused = refusal_of(by_limit.nextafter(0.0), each(:flat, :linear, :multiples([2.0, 9.0])), limit)
   expect refused
     == if limit < 1_000_000_000 {
       UnworkableRate { nearest: by_limit, obstacle: :limit }
@@ -78,16 +78,16 @@ test "any limit offers just its own rate, unless that's too rare" (limit: Size) 
 
 test "a rate below what the shape pays is refused" {
   // From a start of 0 the chances are 0, 1/2 and 1, so the mean wait is 2.5.
-  expect refusal(0.3, :ramp(after: 0, step: 0.5), limit: 9)
+  expect refusal_of(0.3, :ramp(after: 0, step: 0.5), limit: 9)
     == UnworkableRate { nearest: 0.4, obstacle: :shape }
 
   // Doubling takes even the smallest start to 1 in about a thousand misses.
-  doubling = refusal(1e-4, :geometric(2.0)) else panic("it's refused")
+  doubling = refusal_of(1e-4, :geometric(2.0)) else panic("it's refused")
   expect doubling.obstacle == :shape and doubling.nearest.is_near(1.0 / 1022.0, 1e-5)
 }
 
 test "a limit's own rate is workable, even if doubling would win long before that limit" {
-  expect refusal(0.0001, :geometric(2.0), limit: 1999)
+  expect refusal_of(0.0001, :geometric(2.0), limit: 1999)
     == UnworkableRate { nearest: 0.0005, obstacle: :limit }
 
   chance = Chance.new(0.0005, :geometric(2.0), limit: 1999)
@@ -95,22 +95,23 @@ test "a limit's own rate is workable, even if doubling would win long before tha
 }
 
 test "a rate between the limit's and the shape's is offered whichever is nearer" {
-  expect refusal(0.0007, :geometric(2.0), limit: 1999)
+  expect refusal_of(0.0007, :geometric(2.0), limit: 1999)
     == UnworkableRate { nearest: 0.0005, obstacle: :shape }
-  expect refusal(0.0008, :geometric(2.0), limit: 1999) == refusal(0.0008, :geometric(2.0))
+  expect refusal_of(0.0008, :geometric(2.0), limit: 1999) == refusal_of(0.0008, :geometric(2.0))
 }
 
 test "a rate that's out of range is refused" {
-  expect refusal(each(1.01, 20.0, F64.infinity()), :linear)
+  expect refusal_of(each(1.01, 20.0, F64.infinity()), :linear)
     == UnworkableRate { nearest: 1.0, obstacle: :above_one }
 
-  expect refusal(each(9e-10, 0.0), :flat) == UnworkableRate { nearest: 1e-9, obstacle: :too_rare }
+  expect refusal_of(each(9e-10, 0.0), :flat)
+    == UnworkableRate { nearest: 1e-9, obstacle: :too_rare }
   expect Chance.new(F64.nan()) fails NotARate {}
   expect Chance.new(0.2, :geometric(0.5)) fails shapes.BadShape.factor
 }
 
 test "a refusal says what to do" {
-  expect "{refusal(0.05, :linear, limit: 9) else panic("it's refused")}"
+  expect "{refusal_of(0.05, :linear, limit: 9) else panic("it's refused")}"
     == "the drought limit alone pays more often than the target rate; "
       + "the nearest workable rate is 0.1"
 
@@ -148,9 +149,9 @@ test "any rate is kept, or refused for the nearest one that is" (
   if rate.is_nan() { return }
 
   var target = rate
-  if refusal(rate, shape, limit) is some(refused) {
+  if refusal_of(rate, shape, limit) is some(refused) {
     target = refused.nearest
-    expect refusal(target.nextafter(rate), shape, limit) == refused
+    expect refusal_of(target.nextafter(rate), shape, limit) == refused
   }
 
   chance = Chance.new(target, shape, limit)
@@ -180,7 +181,7 @@ test "a plausible chance has the rate and waits that it reports, or couldn't hav
   shape = plausible_shape(edit rng)
   limit: Size? = if rng.chance(0.5) { some(rng.below(300)) } else { none }
   var target = down_to(0.002, edit rng)
-  if refusal(target, shape, limit) is some(refused) {
+  if refusal_of(target, shape, limit) is some(refused) {
     least = plain_rate(Chance { target, start: F64.smallest_normal(), shape, limit })
     expect target < least and (refused.nearest / least).is_near(1.0, 1e-6)
     target = refused.nearest
@@ -213,7 +214,7 @@ test "no start gives a rate that's nearer than the one that's offered" (seed: u6
   shape = plausible_shape(edit rng)
   limit: Size = rng.below(3000)
   asked = 0.01 * down_to(0.01, edit rng)
-  refused = refusal(asked, shape, limit) else return
+  refused = refusal_of(asked, shape, limit) else return
 
   for start in [0.0, F64.smallest_normal(), down_to(F64.smallest_normal(), edit rng)] {
     real = plain_rate(Chance { target: asked, start, shape, limit })

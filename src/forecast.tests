@@ -1,7 +1,8 @@
 import random { Rng }
-import ./chance { Roll, UnworkableRate }
+import ./chance { Roll }
 import ./counter { Counter }
 import ./outlook { Outlook }
+import ./refusal { UnworkableRate }
 import ./shape { Shape }
 import ./tiers { Tiers, WrongCounter }
 import /test/support/rolls { Combination, every_combination }

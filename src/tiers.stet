@@ -5,11 +5,15 @@
 // can delay a win but never take it away, and each tier keeps the rate that it was calibrated to.
 
 import random { Rng }
-import ./chance { Chance, Roll, rate_tolerance }
+import ./chance { Chance, Roll }
 import ./counter { Counter, Tally }
 import ./forecast { BadForecast, Forecast }
 import ./luck { Luck, ordinary }
 import ./report { TierReport }
+
+// The share of draws that several tiers must leave to miss, so that what's owed gets paid. It also
+// catches rates such as 0.1, 0.3 and 0.6, whose sum can round to just below 1.
+const least_miss_share = 1e-6
 
 // A tier is known by its position, and 0 is the rarest.
 pub type Tiers { pub readonly chances: List<Chance> }
@@ -73,9 +77,8 @@ pub fn Tiers.new(chances: [Chance]) -> Tiers fails BadTiers {
     if chances[tier].target < chances[tier - 1].target { fail :out_of_order(tier) }
   }
 
-  // The margin also catches rates such as 0.1, 0.3 and 0.6, whose sum can round to just below 1.
   total = chances.sum(chance => chance.target)
-  if chances.size > 1 and total > 1.0 - rate_tolerance { fail :overfull(total) }
+  if chances.size > 1 and total > 1.0 - least_miss_share { fail :overfull(total) }
 
   Tiers { chances }
 }
