@@ -2,6 +2,7 @@
 
 import ./chance { Chance, odds_never_fall }
 import ./counter { Tally }
+import ./first_draw { FirstDraw }
 import ./payments
 import ./search { first_where }
 import ./shape
@@ -173,6 +174,7 @@ fn Forecast.or_better_by_draw(self, draws: Size) -> List<F64> {
   }
 
   countdown = @countdown()
+  first = FirstDraw { chance: @chances[0].after(@tallies[0].misses) }
   var chances: List<F64> = [0.0], all_miss = 1.0
   for done in 0..draws {
     if countdown is some(certain) and done + 1 >= certain {
@@ -180,10 +182,14 @@ fn Forecast.or_better_by_draw(self, draws: Size) -> List<F64> {
     } else {
       for tier, tally in @tallies { all_miss *= 1.0 - @chances[tier].after(tally.misses + done) }
 
-      // One draw of one tier has just the odds that are shown, which `1.0 - all_miss` would round.
-      is_shown = done == 0 and not @is_lower_tier()
-      chance = if is_shown { @chances[0].after(@tallies[0].misses) } else { 1.0 - all_miss }
-      chances.push(min(max(chance, chances[done]), almost_certain))
+      // Several tiers' first chance is itself a product, so there's no exact one to keep.
+      chance = if @is_lower_tier() {
+        1.0 - all_miss
+      } else {
+        first.chance_within(done + 1, () => all_miss)
+      }
+
+      chances.push(min(chance, almost_certain))
     }
   }
 

@@ -3,6 +3,7 @@
 // A wait counts the draw that wins, so a wait of 10 is nine misses and then a win.
 
 import random { Rng }
+import ./first_draw { FirstDraw }
 import ./search { first_where }
 
 // Droughts that are less likely than this are left out. No F64 could tell 1 from 1 minus this.
@@ -18,6 +19,8 @@ type Stretch { misses: Size, draws: Size, chance: F64, reach: F64 }
 
 // The chance that a drought gets to this stretch, and misses on its first `draws` draws too.
 fn Stretch.reach_after(self, draws: Int) -> F64 {
+  // A power takes a logarithm and an exponential, which cost time and a few last digits. One draw
+  // needs neither, and is all that each stretch of a sample or of a steep climb has.
   if draws == 1 { return @reach * (1.0 - @chance) }
   @reach * (F64(draws) * (-@chance).log1p()).exp()
 }
@@ -37,8 +40,7 @@ pub type Waits {
   // How many simulated waits `chance_within` and `quantile` are estimated from, or none if they're
   // calculated. The mean is always calculated.
   pub readonly samples: Size?,
-  // The share of waits that are one draw long. Taking it from 1 and back again would round it.
-  at_once: F64,
+  first_draw: FirstDraw,
   // These are in order, and a draw that falls between two of them never wins.
   stretches: List<Stretch>,
 }
@@ -73,7 +75,13 @@ pub fn of_climb(chance_after: fn(Size) -> F64, smooth_from: Size = 0) -> Waits {
 
   longest_drought = first_where(0, Size.largest(), drought => chance_after(drought) == 1.0)
   longest = if longest_drought < Size.largest() { some(longest_drought + 1) } else { none }
-  Waits { mean, longest, samples: none, at_once: chance_after(0), stretches }
+  Waits {
+    mean,
+    longest,
+    samples: none,
+    first_draw: FirstDraw { chance: chance_after(0) },
+    stretches,
+  }
 }
 
 // Estimates the waits from a sample of them, when only their mean can be calculated. `counts`
@@ -91,8 +99,8 @@ pub fn of_sample(counts: Map<Int, Int>, mean: F64) -> Waits {
     remaining -= equal.value
   }
 
-  at_once = F64(counts.get(1) else 0) / F64(samples)
-  Waits { mean, longest: none, samples, at_once, stretches }
+  first_draw = FirstDraw { chance: F64(counts.get(1) else 0) / F64(samples) }
+  Waits { mean, longest: none, samples, first_draw, stretches }
 }
 
 // Picks a wait at random, without running its draws.
@@ -102,12 +110,15 @@ pub fn pick(waits: Waits, edit rng: Rng) -> Int {
 
 // The chance that the next win comes within this many draws of the last one.
 pub fn Waits.chance_within(self, draws: Int) -> F64 {
-  if draws == 1 { return @at_once }
+  @first_draw.chance_within(draws, () => @reach_after(draws))
+}
 
+// The chance that a drought outlasts this many draws.
+fn Waits.reach_after(self, draws: Int) -> F64 {
   begun = @stretches.partition_point(stretch => stretch.misses < draws)
-  if begun == 0 { return 0.0 }
+  if begun == 0 { return 1.0 }
   stretch = @stretches[begun - 1]
-  max(1.0 - stretch.reach_after(min(draws - stretch.misses, stretch.draws)), @at_once)
+  stretch.reach_after(min(draws - stretch.misses, stretch.draws))
 }
 
 // The fewest draws that cover this share of the waits, so 0.5 gives the median. For all of the
@@ -115,11 +126,10 @@ pub fn Waits.chance_within(self, draws: Int) -> F64 {
 pub fn Waits.quantile(self, share: F64) -> Int {
   require 0.0 < share < 1.0, "a share must be above 0 and below 1"
 
-  if share <= @at_once { return 1 }
-
-  // The last stretch that begins with too few of the waits covered is the one that covers them.
-  begun = @stretches[1..].partition_point(stretch => 1.0 - stretch.reach < share)
-  stretch = @stretches[begun]
-  into = first_where(1, stretch.draws, n => 1.0 - stretch.reach_after(n) >= share)
-  max(stretch.misses + into, 2)
+  @first_draw.quantile(share, () => {
+    // The last stretch that begins with too few of the waits covered is the one that covers them.
+    begun = @stretches[1..].partition_point(stretch => 1.0 - stretch.reach < share)
+    stretch = @stretches[begun]
+    stretch.misses + first_where(1, stretch.draws, n => 1.0 - stretch.reach_after(n) >= share)
+  })
 }
