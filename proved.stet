@@ -10,7 +10,7 @@ import json { Json }
 import random { Rng }
 import ./src/chance { Chance, Roll, odds_never_fall }
 import ./src/counter { Counter, Tally }
-import ./src/forecast { can_miss_until, is_certain_after, is_countdown, odds_rise }
+import ./src/forecast/countdown { can_miss_until, is_certain_after, is_countdown, odds_rise }
 import ./src/luck { Luck, more_luck_scales_higher, scale_keeps_order }
 import ./src/shape { powers_rise }
 import ./src/tiers { Tiers, is_at_least, next_rolls }

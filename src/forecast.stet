@@ -1,14 +1,11 @@
 // What one participant's next draws will pay of one tier, given their own counter.
 
-import ./chance { Chance, odds_never_fall }
+import ./chance { Chance }
 import ./counter { Tally }
 import ./first_draw { FirstDraw }
+import ./forecast/countdown { is_countdown }
+import ./forecast/standing { Standing, most_draws }
 import ./payments
-import ./search { first_where }
-import ./shape
-
-// The most draws that a forecast looks ahead.
-pub const most_draws = 10_000
 
 pub const default_tolerance = 0.01
 
@@ -45,12 +42,7 @@ pub BadForecast is Shown {
 pub data Figure<T> { value: T, is_estimate: Bool }
 
 // It holds its own copy of the counter, and so describes the draws from the moment it was made.
-pub type Forecast {
-  // These run from the rarest tier to the one in question. Commoner tiers can't affect it.
-  chances: List<Chance>,
-  tallies: List<Tally>,
-  tolerance: F64,
-} where 1 <= chances.size == tallies.size
+pub type Forecast { standing: Standing, tolerance: F64 }
   // However a forecast was made, a chance takes no more than about half a billion participants.
   claim @tolerance >= 0.0001
 
@@ -63,91 +55,18 @@ pub fn of_last(
   require 1 <= chances.size == tallies.size
   proved require tolerance >= least_tolerance
 
-  Forecast { chances, tallies, tolerance }
+  Forecast { standing: Standing { chances, tallies }, tolerance }
 }
 
 // The fewest draws that are certain to pay this tier or a rarer one, counting the one that wins.
 // It's none if nothing makes that certain.
 pub fn Forecast.countdown(self) -> Int? {
-  claim is_countdown(result, @chances, @tallies)
+  claim is_countdown(result, @standing.chances, @standing.tallies)
   claim if result is none {
-    every chance in @chances { chance.limit is none }
+    every chance in @standing.chances { chance.limit is none }
   }
 
-  if @tallies.any(tally => tally.owed > 0) { return 1 }
-
-  var soonest = Size.largest() + 1
-  for tier, tally in @tallies {
-    invariant 1 <= soonest <= Size.largest() + 1
-    invariant soonest == 1 or every earlier in 0..tier {
-      can_miss_until(@chances[earlier], @tallies[earlier].misses + soonest - 1)
-    }
-
-    invariant (tier == 0 and soonest == Size.largest() + 1) or any earlier in 0..tier {
-      is_certain_after(@chances[earlier], @tallies[earlier].misses + soonest - 1)
-    }
-
-    soonest = min(soonest, first_certain(@chances[tier], tally.misses) - tally.misses + 1)
-  }
-
-  // The end of a counter's range forces a win too, but that's no promise. By itself, it only counts
-  // when it's near enough to show in a forecast's odds.
-  if soonest <= most_draws or @chances.any(is_promised) { soonest } else { none }
-}
-
-// Whether a limit or the climb makes a win certain in the end.
-fn is_promised(chance: Chance) -> Bool {
-  chance.limit is not none or shape.chance_after(chance.shape, chance.start, Size.largest()) == 1.0
-}
-
-// One of these tiers is certain of a win by the countdown's last draw, and none is any sooner. With
-// no countdown, none is certain in the longest forecast.
-pub spec fn is_countdown(countdown: Int?, chances: [Chance], tallies: [Tally]) -> Bool {
-  uncertain = if countdown is some(draws) { draws - 1 } else { most_draws }
-  chances.size == tallies.size
-    and uncertain >= 0
-    and (countdown is none or any tier in 0..tallies.size {
-      tallies[tier].owed > 0 or is_certain_after(chances[tier], tallies[tier].misses + uncertain)
-    })
-    and (uncertain == 0 or every tier in 0..tallies.size {
-      tallies[tier].owed == 0 and can_miss_until(chances[tier], tallies[tier].misses + uncertain)
-    })
-}
-
-pub spec fn is_certain_after(chance: Chance, misses: Int) -> Bool {
-  0 <= misses <= Size.largest() and chance.after(misses) == 1.0
-}
-
-// Whether a drought can reach this many misses, given that a miss never lowers the odds.
-pub spec fn can_miss_until(chance: Chance, misses: Int) -> Bool {
-  if odds_rise(chance) {
-    misses <= Size.largest() and every fewer in 0..misses { chance.after(fewer) < 1.0 }
-  }
-}
-
-// This always holds, but for a geometric shape that's only tested.
-pub spec fn odds_rise(chance: Chance) -> Bool {
-  every fewer: Size, more: Size {
-    if fewer <= more { shape.powers_rise(chance.shape, fewer, more) }
-  }
-}
-
-// The first number of misses, from this one on, after which a win is certain.
-fn first_certain(chance: Chance, misses: Size) -> Size {
-  claim result >= misses and is_certain_after(chance, result)
-  claim result == misses or can_miss_until(chance, result)
-
-  due = first_where(misses, Size.largest(), drought => chance.after(drought) == 1.0)
-
-  // The draw before could miss, and so could all of those before that, whose odds are no better.
-  prove due == misses or chance.after(due - 1) != 1.0
-  prove every fewer in 0..due {
-    if due > misses and odds_rise(chance) { chance.after(fewer) < 1.0 }
-  } by {
-    if due > misses and odds_rise(chance) { odds_never_fall(chance, fewer, due - 1) }
-  }
-
-  due
+  countdown.of(@standing)
 }
 
 // The chance that this many draws pay this tier or a rarer one at least once. It's calculated.
@@ -174,16 +93,18 @@ fn Forecast.or_better_by_draw(self, draws: Size) -> List<F64> {
   }
 
   countdown = @countdown()
-  first = FirstDraw { chance: @chances[0].after(@tallies[0].misses) }
+  first = FirstDraw { chance: @standing.chances[0].after(@standing.tallies[0].misses) }
   var chances: List<F64> = [0.0], all_miss = 1.0
   for done in 0..draws {
     if countdown is some(certain) and done + 1 >= certain {
       chances.push(1.0)
     } else {
-      for tier, tally in @tallies { all_miss *= 1.0 - @chances[tier].after(tally.misses + done) }
+      for tier, tally in @standing.tallies {
+        all_miss *= 1.0 - @standing.chances[tier].after(tally.misses + done)
+      }
 
       // Several tiers' first chance is itself a product, so there's no exact one to keep.
-      chance = if @is_lower_tier() {
+      chance = if @standing.is_lower_tier() {
         1.0 - all_miss
       } else {
         first.chance_within(done + 1, () => all_miss)
@@ -209,8 +130,8 @@ pub fn Forecast.expected_wins(self, draws: Int) -> Figure<F64> fails BadForecast
   claim fails == not (0 <= draws <= 10_000)
 
   check_draws(draws)
-  if @is_lower_tier() {
-    return @figure(payments.estimate_wins(@chances, @tallies, draws, @tolerance))
+  if @standing.is_lower_tier() {
+    return @figure(payments.estimate_wins(@standing.chances, @standing.tallies, draws, @tolerance))
   }
 
   @figure(@rarest_chance_by_wins(draws, _ => {})[1..].sum())
@@ -233,14 +154,14 @@ pub fn Forecast.budget(self, wins: Int, share: F64) -> Figure<Int?> fails BadFor
 }
 
 fn Forecast.figure<T>(self, take value: T) -> Figure<T> {
-  Figure { value, is_estimate: @is_lower_tier() }
+  Figure { value, is_estimate: @standing.is_lower_tier() }
 }
 
 // The chance of at least this many wins, for each number of draws from 0 to `draws`.
 fn Forecast.chance_by_draw(self, draws: Size, wins: Int) -> List<F64> {
   if wins <= 0 { return List.filled(draws + 1, 1.0) }
   if wins > draws { return List.filled(draws + 1, 0.0) }
-  if @is_lower_tier() { return @estimated_chance_by_draw(draws, wins) }
+  if @standing.is_lower_tier() { return @estimated_chance_by_draw(draws, wins) }
   if wins == 1 { return @or_better_by_draw(draws) }
 
   var by_draw: List<F64> = [0.0]
@@ -250,7 +171,7 @@ fn Forecast.chance_by_draw(self, draws: Size, wins: Int) -> List<F64> {
 
 fn Forecast.estimated_chance_by_draw(self, draws: Size, wins: Int) -> List<F64> {
   or_better = @or_better_by_draw(draws)
-  shares = payments.estimate_chances(@chances, @tallies, draws, wins, @tolerance)
+  shares = payments.estimate_chances(@standing.chances, @standing.tallies, draws, wins, @tolerance)
 
   // Sampling could put a share above "or better", which no true chance is.
   List.filled_by(draws + 1, draw => min(shares[draw], min(or_better[draw], almost_certain)))
@@ -261,10 +182,10 @@ fn Forecast.estimated_chance_by_draw(self, draws: Size, wins: Int) -> List<F64> 
 // all read from it.
 fn Forecast.rarest_chance_by_wins(self, draws: Size, after_each: fn([F64])) -> List<F64> {
   or_better = @or_better_by_draw(draws)
-  spreads = payments.calculate(@chances[0], @tallies[0], draws)
+  spreads = payments.calculate(@standing.chances[0], @standing.tallies[0], draws)
 
   var by_wins = [1.0] + List.filled(draws, 0.0)
-  var unluckiest = @tallies[0].misses, certain_wins = Int(@tallies[0].owed)
+  var unluckiest = @standing.tallies[0].misses, certain_wins = Int(@standing.tallies[0].owed)
   for draw in 1..=draws {
     // Rounding could put a share above "or better" or below the last draw's, which no true chance
     // is.
@@ -276,14 +197,10 @@ fn Forecast.rarest_chance_by_wins(self, draws: Size, after_each: fn([F64])) -> L
 
     // Nothing is better than the rarest tier, and it's certain of what the worst rolls would win.
     by_wins[1] = or_better[draw]
-    certain_wins += Int(@chances[0].draw_with(edit unluckiest, worst_roll))
+    certain_wins += Int(@standing.chances[0].draw_with(edit unluckiest, worst_roll))
     by_wins[1..=min(certain_wins, draw)].fill(1.0)
     after_each(by_wins)
   }
 
   by_wins
 }
-
-// When a lower tier is paid depends on every rarer tally at once, which is too many states to
-// calculate in general.
-fn Forecast.is_lower_tier(self) -> Bool { @chances.size > 1 }
