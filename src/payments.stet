@@ -6,11 +6,9 @@
 import random { Rng }
 import ./chance { Chance }
 import ./counter { Tally }
+import ./forecast/drought { reach_by_draw }
 import ./outlook { Outlook }
-import ./spread { Spread }
-
-// Droughts and numbers of wins that are less likely than this are left out.
-const negligible = 1e-18
+import ./forecast/spread { Spread }
 
 // An estimate's tolerance is this many standard errors, which 7 in a million estimates exceed.
 const standard_errors = 4.5
@@ -20,45 +18,6 @@ const chance_variance = 0.25
 
 // How many participants are simulated between two looks at whether that's enough.
 const batch = 2500
-
-// For each number of draws from 0 to `draws`, the chance that they all miss. The list ends early if
-// that comes to 0.
-fn reach_by_draw(chance: Chance, misses: Size, draws: Size) -> List<F64> {
-  var by_draw: List<F64> = [1.0], reach = 1.0
-  for done in 0..draws {
-    reach *= 1.0 - chance.after(misses + done)
-    if reach < negligible { return by_draw + [0.0] }
-    by_draw.push(reach)
-  }
-
-  by_draw
-}
-
-// Calculates the wins that a tier has earned or was owed, after each number of draws from 0 to
-// `draws`. If there's no rarer tier, it has been paid that many, up to one for each draw.
-pub fn calculate(chance: Chance, tally: Tally, draws: Size) -> List<Spread> {
-  first = reach_by_draw(chance, tally.misses, draws)
-  later = reach_by_draw(chance, 0, draws)
-
-  // `winners[draw]` is those who earn a win on that draw. Draw 0 stands for the start, and so is
-  // followed by the first wait.
-  var winners: List<Spread> = [Spread.all_on(tally.owed)], by_draw = copy winners
-  for draw in 1..=draws {
-    var winning = Spread.empty(), missing = Spread.empty()
-    for last_win in 0..draw {
-      (reach, wait) = (if last_win == 0 { first[..] } else { later[..] }, draw - last_win)
-      if wait >= reach.size { continue }
-      winning.add_share(winners[last_win], reach[wait - 1] - reach[wait])
-      missing.add_share(winners[last_win], reach[wait])
-    }
-
-    winners.push(winning.after_a_win(negligible))
-    missing.add_share(winners[draw], 1.0)
-    by_draw.push(missing)
-  }
-
-  by_draw
-}
 
 // Rolls are whole numbers here, since that's faster.
 const roll_bits = 53
