@@ -2,10 +2,10 @@
 
 import ./chance { Chance }
 import ./counter { Tally }
-import ./forecast/calculated { almost_certain }
+import ./forecast/calculated
 import ./forecast/countdown { is_countdown }
+import ./forecast/estimated
 import ./forecast/standing { Standing, most_draws }
-import ./payments
 
 pub const default_tolerance = 0.01
 
@@ -92,7 +92,7 @@ pub fn Forecast.expected_wins(self, draws: Int) -> Figure<F64> fails BadForecast
 
   check_draws(draws)
   if @standing.is_lower_tier() {
-    return @figure(payments.estimate_wins(@standing.chances, @standing.tallies, draws, @tolerance))
+    return @figure(estimated.expected_wins(@standing, draws, @tolerance))
   }
 
   @figure(calculated.expected_wins(@standing, draws))
@@ -122,14 +122,9 @@ fn Forecast.figure<T>(self, take value: T) -> Figure<T> {
 fn Forecast.chance_by_draw(self, draws: Size, wins: Int) -> List<F64> {
   if wins <= 0 { return List.filled(draws + 1, 1.0) }
   if wins > draws { return List.filled(draws + 1, 0.0) }
-  if @standing.is_lower_tier() { return @estimated_chance_by_draw(draws, wins) }
+  if @standing.is_lower_tier() {
+    return estimated.chance_by_draw(@standing, draws, wins, @tolerance)
+  }
+
   calculated.chance_by_draw(@standing, draws, wins)
-}
-
-fn Forecast.estimated_chance_by_draw(self, draws: Size, wins: Int) -> List<F64> {
-  or_better = calculated.or_better_by_draw(@standing, draws)
-  shares = payments.estimate_chances(@standing.chances, @standing.tallies, draws, wins, @tolerance)
-
-  // Sampling could put a share above "or better", which no true chance is.
-  List.filled_by(draws + 1, draw => min(shares[draw], min(or_better[draw], almost_certain)))
 }

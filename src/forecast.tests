@@ -1,131 +1,7 @@
-import random
 import ./counter { Counter }
-import ./forecast/games {
-  Game, binomial, crowds, is_calculated, is_estimate_of, mean_of, owed_two_epics, share_with,
-  small_game,
-}
-import ./outlook { Outlook }
+import ./forecast/games { is_calculated, is_estimate_of, owed_two_epics, small_game }
 import ./tiers { Tiers, WrongCounter }
-import /test/support/samples { flat_tiers, legendary, loot, on_misses, six_places }
-
-test "a newcomer's epics are estimated" {
-  epic = loot().forecast(on_misses([0, 0]), 1)
-  expect is_estimate_of(epic.chance(10), 0.997390) and epic.chance(10).value < 1.0
-  expect is_estimate_of(epic.expected_wins(100), 12.623448)
-  expect is_estimate_of(epic.chance(100, wins: 13), 0.504594)
-}
-
-test "a win that's displaced past the last draw doesn't count" {
-  epic = loot().forecast(on_misses([80, 9]), 1)
-  expect is_estimate_of(epic.chance(1), 0.514091) and is_estimate_of(epic.chance(2), 0.997129)
-}
-
-test "owed wins count one to a draw, rarest first, and the counter is left as it was" {
-  var counter = owed_two_epics()
-  epic = loot().forecast(counter, 1)
-  expect epic.chance(1).value == 0.0 and epic.chance(2, wins: 2).value == 0.0
-  expect is_estimate_of(epic.chance(2), 0.994091)
-  expect is_estimate_of(epic.chance(3, wins: 2), 0.988217)
-  expect counter == owed_two_epics()
-}
-
-test "a caller can ask for a closer estimate" {
-  epic = loot().forecast(on_misses([80, 9]), 1, tolerance: 0.002)
-  expect is_estimate_of(epic.chance(1), 0.514091, 0.002)
-  expect epic.chance(1) != loot().forecast(on_misses([80, 9]), 1).chance(1)
-}
-
-test "a lower tier's estimates are what the real draws give" (seed: u64) {
-  game = small_game(seed)
-  draws = 1 + Int(seed % 6)
-  for tier in 1..game.counter.tiers.size {
-    forecast = game.tiers.forecast(game.counter, tier)
-    crowd = crowds(game, draws, paid => paid == tier)[draws]
-    expect is_estimate_of(forecast.expected_wins(draws), mean_of(crowd))
-    for wins in 1..=2 {
-      chance = forecast.chance(draws, wins)
-      expect is_estimate_of(chance, share_with(crowd, wins)) and chance.value < 1.0
-      if share_with(crowd, wins) == 0.0 { expect chance.value == 0.0 }
-    }
-  }
-}
-
-// Here a mean of about one win is mostly none and sometimes ten. As many participants as a chance
-// needs would be out by more than the tolerance.
-test "expected wins keep their tolerance when a long debt of rarer wins may just have ended" {
-  (owed, draws) = (each(100..116), 200)
-  tiers = Tiers.new([Chance.new(0.49, :flat), Chance.new(0.5, :flat)])
-  counter = Counter { tiers: [Tally { owed }, Tally { owed: draws }] }
-
-  // The lower tier is paid on every draw that the rarer one leaves.
-  var truth = 0.0
-  for earned, share in binomial(draws, 0.49) { truth += share * F64(max(draws - owed - earned, 0)) }
-  expect is_estimate_of(tiers.forecast(counter, 1, 0.05).expected_wins(draws), truth, 0.05)
-}
-
-// Two flat tiers, where the lower is owed enough to be paid on every draw that the rarer leaves.
-// `at_least` is its exact chance of at least 1 win, at least 2, and so on.
-data DebtsEnd { game: Game, at_least: List<F64> }
-
-// The largest debt of rarer wins that still leaves this many expected wins.
-fn debts_end(rate: F64, draws: Size, mean: F64) -> DebtsEnd {
-  var at_least = List<F64>(), share = 0.0, total = 0.0
-  for of_earned in binomial(draws, rate) {
-    share += of_earned
-    total += share
-    at_least.push(share)
-    if total >= mean { break }
-  }
-
-  DebtsEnd {
-    game: Game {
-      tiers: Tiers.new([Chance.new(rate, :flat), Chance.new(0.5, :flat)]),
-      counter: Counter { tiers: [Tally { owed: draws - at_least.size }, Tally { owed: draws }] },
-    },
-    at_least: at_least.reversed(),
-  }
-}
-
-// A fault here may only show once in a thousand estimates, which would take an hour to play. So
-// each participant's wins are picked straight from their exact chances.
-test "expected wins keep any tolerance, wherever a debt of any size ends" {
-  set_time_limit(120s)
-
-  var rng = random.new(each(0..100))
-  draws = most_draws / rng.between(1, 4)
-  tolerance = 0.02 * F64(50.0).pow(rng.float())
-  end = debts_end(0.2 + 0.29 * rng.float(), draws, tolerance * (1.0 + rng.float().powi(3)))
-  truth = end.at_least.sum()
-  outlook = Outlook(end.game.tiers.chances, end.game.counter.tiers, draws)
-  for _ in 0..200 {
-    estimate = payments.mean_wins(outlook, tolerance, _ => {
-      roll = rng.float()
-      if roll < end.at_least[0] { end.at_least.partition_point(share => roll < share) } else { 0 }
-    })
-
-    expect estimate.is_near(truth, tolerance * max(truth, 1.0))
-  }
-}
-
-test "an outlook bounds the mean and the variance, however far off a debt's end is" {
-  draws = each(200, 10_000)
-  end = debts_end(each(0.01, 0.2, 0.49), draws, each(1e-9, 1e-4, 0.01, 0.3, 1.0, 20.0))
-  mean = end.at_least.sum()
-  mean_square = List.filled_by(end.at_least.size, at => F64(2 * at + 1) * end.at_least[at]).sum()
-
-  outlook = Outlook(end.game.tiers.chances, end.game.counter.tiers, draws)
-  expect mean <= outlook.highest_mean and mean_square - mean * mean <= mean * outlook.windfall
-}
-
-test "it bounds those of the real draws too, with any shapes and limits" (seed: u64) {
-  game = small_game(seed)
-  for draws, crowd in crowds(game, 6, paid => paid == game.counter.tiers.size - 1) {
-    mean = mean_of(crowd)
-    variance = crowd.map((state, share) => (F64(state.1) - mean).powi(2) * share).sum()
-    outlook = Outlook(game.tiers.chances, game.counter.tiers, draws)
-    expect mean <= outlook.highest_mean and variance <= mean * outlook.windfall
-  }
-}
+import /test/support/samples { legendary, loot, on_misses }
 
 test "the largest debts and droughts can be forecast" {
   tiers = Tiers.new(List.filled(200, Chance.new(0.001, :flat)))
@@ -156,17 +32,6 @@ test "the tolerance makes no difference to the rarest tier" {
   expect rough.budget(3, 0.9) == close.budget(3, 0.9)
 }
 
-test "a commoner tier makes no difference to a forecast" {
-  of_two = flat_tiers([0.1, 0.2]).forecast(on_misses([0, 0]), 1)
-  (wins, twice) = (of_two.expected_wins(10), of_two.chance(10, wins: 2))
-  expect is_estimate_of(wins, 1.971431) and wins.value.is_near(1.977017, six_places)
-  expect is_estimate_of(twice, 0.616521) and twice.value.is_near(0.616724, six_places)
-
-  counter = Counter { tiers: [Tally {}, Tally {}, Tally { misses: 9, owed: 500 }] }
-  of_three = flat_tiers([0.1, 0.2, 0.3]).forecast(counter, 1)
-  expect of_three.expected_wins(10) == wins and of_three.chance(10, wins: 2) == twice
-}
-
 test "no wins are certain, and more wins than draws are impossible" {
   forecast = loot().forecast(owed_two_epics(), each(0, 1))
   draws = each(0, 3, 10_000)
@@ -193,14 +58,6 @@ test "the answers agree with each other, estimated or not" (seed: u64) {
 
   for wins in 0..6 { expect chances.map(by_wins => by_wins[wins]).is_sorted() }
   expect game.tiers.forecast(game.counter, tier, 0.04).chance(5, wins: 2).value == chances[5][2]
-}
-
-test "an estimate is never above or better, even with next to nothing rarer" {
-  tiers = Tiers.new([Chance.new(1e-9, :flat), Chance.new(0.1, :flat)])
-  forecast = tiers.forecast(tiers.new_counter(), 1, 0.1)
-  for draws in 1..40 {
-    expect forecast.chance(draws).value <= forecast.or_better(draws)
-  }
 }
 
 test "the budgets of single chances are calculated" {
@@ -235,7 +92,7 @@ test "no wins need no draws" {
 
 test "a share that's next to 1 has a budget" {
   // Fewer than 2 heads in 59 tosses have a chance of 60 / 2^59, which is just below 2^-53.
-  budget = Chance.new(0.5, :flat).forecast(0).budget(2, almost_certain).value
+  budget = Chance.new(0.5, :flat).forecast(0).budget(2, calculated.almost_certain).value
   expect budget is some(draws) and 58 <= draws <= 60
 }
 

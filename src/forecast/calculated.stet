@@ -1,4 +1,7 @@
 // The odds that can be calculated: "or better" for any tier, and all of the rarest tier's.
+//
+// Nothing that's worked out for a draw depends on how many more were asked for. So a question about
+// 10 draws and one about 100 agree about the first 10 to the last bit.
 
 import /src/chance { Chance }
 import /src/counter { Tally }

@@ -9,11 +9,17 @@ import /src/shape { Shape }
 import /src/tiers { Tiers }
 import /test/support/rolls { Combination, every_combination }
 import /test/support/samples { six_places }
+import ./standing { Standing }
 
 pub fn owed_two_epics() -> Counter { Counter { tiers: [Tally { misses: 89 }, Tally { owed: 2 }] } }
 
 // One to three small tiers, and a counter that may be owed wins or be past its limits.
 pub data Game { tiers: Tiers, counter: Counter }
+
+// Where the participant stands with the last tier.
+pub fn Game.standing(self) -> Standing {
+  Standing { chances: @tiers.chances, tallies: @counter.tiers }
+}
 
 pub fn small_game(seed: u64) -> Game {
   var rng = random.new(seed)
