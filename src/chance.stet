@@ -1,4 +1,8 @@
 // One yes-or-no chance, calibrated to a long-run rate.
+//
+// This and forecast.stet import each other, which is the package's only loop. Callers write
+// `chance.forecast(misses)`, a method has to be declared with its type, and a forecast is made of
+// chances. Nothing else here uses the forecast, so read this file first.
 
 import random { Rng }
 import ./calibration

@@ -246,7 +246,7 @@ test "the odds that draws use never fall, however long the drought" {
   }
 }
 
-test "the unluckiest participant wins right after the limit, every time" {
+test "the worst rolls win right after the limit, every time" {
   chance = Chance.new(0.3, :flat, limit: 3)
   var misses: Size = 0
   for draw in 1..=12 {
@@ -254,7 +254,7 @@ test "the unluckiest participant wins right after the limit, every time" {
   }
 }
 
-test "a chance of zero isn't won by the luckiest roll" {
+test "a chance of zero isn't won by the best roll" {
   var misses: Size = 0
   expect not Chance.new(0.1, :flat, limit: 9).draw_with(edit misses, 0.0)
 }

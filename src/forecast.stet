@@ -1,4 +1,6 @@
 // What one participant's next draws will pay of one tier, given their own counter.
+//
+// This file checks each question, and chooses which of the files in forecast/ answers it.
 
 import ./chance { Chance }
 import ./counter { Tally }
@@ -9,7 +11,8 @@ import ./forecast/standing { Standing, most_draws }
 
 pub const default_tolerance = 0.01
 
-// A tenth of the tolerance takes 100 times as long, and this one takes minutes for ten draws.
+// A tenth of the tolerance takes 100 times as long. At this one, a chance for ten draws takes about
+// a minute.
 pub const least_tolerance = 0.0001
 
 // A question that can't be answered.

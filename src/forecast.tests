@@ -119,19 +119,12 @@ test "a share that isn't above 0 and below 1 is refused" {
   ) fails :share_out_of_range(_)
 }
 
-test "a tolerance that isn't above 0 is refused" {
-  expect loot().forecast(
-    on_misses([0, 0]),
-    1,
-    each(0.0, -0.01, F64.nan()),
-  ) fails BadForecast.tolerance_out_of_range(_)
-}
-
-test "so is one that's too small to reach, for any tier" {
-  (tier, tolerance) = (each(0, 1), each(0.000001, 0.00009, F64(0.0001).nextafter(0.0)))
+test "a tolerance that isn't at least 0.0001 is refused, for any tier" {
+  tier = each(0, 1)
+  tolerance = each(0.0, -0.01, F64.nan(), 0.000001, 0.00009, F64(0.0001).nextafter(0.0))
   (tiers, counter) = (loot(), on_misses([0, 0]))
   expect tiers.forecast(counter, tier, tolerance) fails BadForecast.tolerance_out_of_range(named)
-    and named == tolerance
+    and named.bits() == tolerance.bits()
 }
 
 test "any tolerance from 0.0001 up is accepted" {

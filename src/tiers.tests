@@ -10,10 +10,10 @@ fn gold_and_silver() -> Tiers {
 }
 
 // Plays a newcomer's draws. Each letter says which tiers roll a win: Gold, Silver, Both or neither.
-fn play(luck: Str) -> Text {
+fn play(winners: Str) -> Text {
   tiers = gold_and_silver()
   var counter = tiers.new_counter(), paid = ""
-  for letter in luck.chars {
+  for letter in winners.chars {
     gold = if letter is 'G' | 'B' { best_roll } else { worst_roll }
     silver = if letter is 'S' | 'B' { best_roll } else { worst_roll }
     won = tiers.draw_with(edit counter, [gold, silver])
@@ -31,7 +31,7 @@ test "a guarantee stays owed through a run of rarer wins" { expect play("..GG.."
 
 test "a rarer win doesn't put off a lower tier's guarantee" { expect play("G..") == "G.S" }
 
-test "lucky wins that were displaced are all paid" { expect play("BB...") == "GGSSS" }
+test "rolled wins that were displaced are all paid" { expect play("BB...") == "GGSSS" }
 
 test "tiers that can't all be honored are refused" {
   expect flat_tiers([]) fails :empty

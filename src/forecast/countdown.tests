@@ -54,7 +54,7 @@ test "a distant limit isn't promised if a rarer counter would run out sooner" {
   expect tiers.forecast(on_misses([Size.largest() - 20_000, 0]), 1).countdown() == 20_001
 }
 
-test "the unluckiest participant is paid just as the countdown runs out" (seed: u64) {
+test "the worst rolls are paid just as the countdown runs out" (seed: u64) {
   game = small_game(seed)
   rolls = List<Roll>.filled(game.counter.tiers.size, worst_roll)
   for tier in 0..rolls.size {
