@@ -46,9 +46,15 @@ pub NotARate is Shown {
 pub fn of_rate(rate: F64, shape: Shape, limit: Size?) -> UnworkableRate? {
   proved require shapes.is_sound(shape), not rate.is_nan()
 
-  if rate > 1.0 { return UnworkableRate { nearest: 1.0, obstacle: :above_one } }
+  // The rate that's offered is workable, and no workable rate is nearer.
+  claim if result is some(refused) {
+    is_workable(refused.nearest, shape, limit) and every other: F64 {
+      if is_workable(other, shape, limit) { is_no_farther(refused.nearest, other, rate) }
+    }
+  }
 
   floor = floor_of(shape, limit)
+  if rate > 1.0 { return UnworkableRate { nearest: 1.0, obstacle: :above_one } }
   if rate >= floor.rate { return none }
 
   match rate_of_limit_alone(shape, limit) {
