@@ -2,7 +2,7 @@
 // about 15 minutes, so run it by hand: `stet build slow/costs.stet -o tmp/costs && tmp/costs`.
 
 import pity { Chance, Counter, Forecast, Tally, Tiers }
-import /test/support/checks { check, check_near }
+import ../test/support/checks { check, check_near }
 
 const draws = 10_000
 

@@ -1,6 +1,6 @@
 import random { Rng }
 import ./luck { BadLuck }
-import /test/support/samples { epic, legendary, six_places, worst_roll }
+import ../test/support/samples { epic, legendary, six_places, worst_roll }
 
 // The long-run rate, multiplied out one draw at a time.
 fn plain_rate(chance: Chance, luck: Luck = ordinary) -> F64 {

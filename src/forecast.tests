@@ -1,7 +1,7 @@
 import ./counter { Counter }
 import ./forecast/games { is_calculated, is_estimate_of, owed_two_epics, small_game }
 import ./tiers { Tiers, WrongCounter }
-import /test/support/samples { legendary, loot, on_misses }
+import ../test/support/samples { legendary, loot, on_misses }
 
 test "the largest debts and droughts can be forecast" {
   tiers = Tiers.new(List.filled(200, Chance.new(0.001, :flat)))

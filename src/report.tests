@@ -1,8 +1,8 @@
 import ./chance { Chance }
 import ./counter { Counter }
 import ./tiers { Tiers }
-import /test/support/rolls { Combination, every_combination }
-import /test/support/samples { loot, six_places }
+import ../test/support/rolls { Combination, every_combination }
+import ../test/support/samples { loot, six_places }
 
 test "the rarest tier's waits are calculated, and are the same as alone" {
   gold = Chance.new(0.1, limit: 14)

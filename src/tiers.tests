@@ -3,7 +3,7 @@ import codec
 import json { Json }
 import random
 import ./luck { BadLuck }
-import /test/support/samples { best_roll, flat_tiers, loot, on_misses, worst_roll }
+import ../test/support/samples { best_roll, flat_tiers, loot, on_misses, worst_roll }
 
 fn gold_and_silver() -> Tiers {
   Tiers.new([Chance.new(0.2, :flat, limit: 5), Chance.new(0.4, :flat, limit: 2)])

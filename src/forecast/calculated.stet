@@ -3,9 +3,9 @@
 // Nothing that's worked out for a draw depends on how many more were asked for. So a question about
 // 10 draws and one about 100 agree about the first 10 to the last bit.
 
-import /src/chance { Chance }
-import /src/counter { Tally }
-import /src/first_draw { FirstDraw }
+import ../chance { Chance }
+import ../counter { Tally }
+import ../first_draw { FirstDraw }
 import ./countdown
 import ./drought { negligible, reach_by_draw }
 import ./spread { Spread }

@@ -1,7 +1,7 @@
 import random
-import /src/shape { Shape }
-import /src/tiers { Tiers }
-import /test/support/samples { legendary, loot, on_misses, six_places }
+import ../shape { Shape }
+import ../tiers { Tiers }
+import ../../test/support/samples { legendary, loot, on_misses, six_places }
 import ./games { all_have, crowds, is_calculated, mean_of, owed_two_epics, share_with, small_game }
 
 test "or better is exactly 1 from the countdown on" {

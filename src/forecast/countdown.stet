@@ -1,9 +1,9 @@
 // How many draws are certain to pay a tier or a rarer one, and the proof that no fewer are.
 
-import /src/chance { Chance, odds_never_fall }
-import /src/counter { Tally }
-import /src/search { first_where }
-import /src/shape
+import ../chance { Chance, odds_never_fall }
+import ../counter { Tally }
+import ../search { first_where }
+import ../shape
 import ./standing { Standing, most_draws }
 
 // The count includes the draw that wins. It's none if nothing makes a win certain.

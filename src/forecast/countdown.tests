@@ -1,7 +1,7 @@
-import /src/chance { Roll }
-import /src/counter { Counter }
-import /src/tiers { Tiers }
-import /test/support/samples { legendary, loot, on_misses, worst_roll }
+import ../chance { Roll }
+import ../counter { Counter }
+import ../tiers { Tiers }
+import ../../test/support/samples { legendary, loot, on_misses, worst_roll }
 import ./games { owed_two_epics, small_game }
 
 test "a limit and a climb that reaches 1 each give a countdown" {

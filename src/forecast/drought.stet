@@ -1,6 +1,6 @@
 // How far one tier's drought is likely to go on.
 
-import /src/chance { Chance }
+import ../chance { Chance }
 
 // Droughts and numbers of wins that are less likely than this are left out.
 pub const negligible = 1e-18

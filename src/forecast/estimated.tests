@@ -1,7 +1,7 @@
-import /src/chance { Chance }
-import /src/counter { Counter, Tally }
-import /src/tiers { Tiers }
-import /test/support/samples { flat_tiers, loot, on_misses, six_places }
+import ../chance { Chance }
+import ../counter { Counter, Tally }
+import ../tiers { Tiers }
+import ../../test/support/samples { flat_tiers, loot, on_misses, six_places }
 import ./games { crowds, is_estimate_of, mean_of, owed_two_epics, share_with, small_game }
 
 test "a newcomer's epics are estimated" {

@@ -1,14 +1,14 @@
 // Small games, and the exact models that the tests of forecasts compare with.
 
 import random { Rng }
-import /src/chance { Chance }
-import /src/counter { Counter, Tally }
-import /src/forecast { Figure }
-import /src/refusal { UnworkableRate }
-import /src/shape { Shape }
-import /src/tiers { Tiers }
-import /test/support/rolls { Combination, every_combination }
-import /test/support/samples { six_places }
+import ../chance { Chance }
+import ../counter { Counter, Tally }
+import ../forecast { Figure }
+import ../refusal { UnworkableRate }
+import ../shape { Shape }
+import ../tiers { Tiers }
+import ../../test/support/rolls { Combination, every_combination }
+import ../../test/support/samples { six_places }
 import ./standing { Standing }
 
 pub fn owed_two_epics() -> Counter { Counter { tiers: [Tally { misses: 89 }, Tally { owed: 2 }] } }

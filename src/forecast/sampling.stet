@@ -1,7 +1,7 @@
 // How many participants an estimate has to simulate to keep its tolerance.
 
 import math { pi }
-import /src/chance { Chance }
+import ../chance { Chance }
 import ./spread { Spread }
 import ./standing { Standing }
 

@@ -1,6 +1,6 @@
 import random
-import /src/counter { Counter, Tally }
-import /src/tiers { Tiers }
+import ../counter { Counter, Tally }
+import ../tiers { Tiers }
 import ./games { Game, binomial, crowds, is_estimate_of, mean_of, small_game }
 
 // Here a mean of about one win is mostly none and sometimes ten. As many participants as a chance

@@ -4,7 +4,7 @@
 // and one about 100 agree about the first 10 to the last bit.
 
 import random { Rng }
-import /src/chance { Chance }
+import ../chance { Chance }
 import ./drought { reach_by_draw }
 import ./standing { Standing }
 

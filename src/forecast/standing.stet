@@ -1,7 +1,7 @@
 // What every question of a forecast starts from.
 
-import /src/chance { Chance }
-import /src/counter { Tally }
+import ../chance { Chance }
+import ../counter { Tally }
 
 // The most draws that a forecast looks ahead.
 pub const most_draws = 10_000
